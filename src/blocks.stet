@@ -1,12 +1,11 @@
 // A block is what one line of a job says. The order of its words doesn't matter.
 import ./mistakes { Mistake }
-import ./numbers { Number, Units }
+import ./numbers { Amount, Number, Units }
 
 pub const fixture_count = 6
 
 pub type Fixture = Int where 0 <= it < fixture_count
 pub type Bit = Int where 1 <= it <= 999
-pub type Amount = Number where it >= 0
 
 pub type Motion = rapid | straight | clockwise | counterclockwise
 pub type Coordinates = absolute | relative

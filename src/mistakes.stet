@@ -2,6 +2,10 @@
 // scan never goes on past one.
 
 pub table Mistake | message: LogLine {
+  stray_byte      | "there's a character that isn't part of a word or a comment"
+  open_comment    | "a comment has no closing parenthesis"
+  no_number       | "a letter has no number after it"
+  too_many_digits | "a number has more than 9 digits before its point, or more than 6 after it"
   unknown_letter  | "a word begins with a letter that the language doesn't have"
   unknown_code    | "there's a G or M code that the language doesn't have"
   repeated        | "two words set the same thing"

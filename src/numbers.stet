@@ -2,12 +2,14 @@
 // rounded, and a million relative moves add up to exactly what the machine makes of them.
 
 pub const one = 1_000_000
-pub const max_places = 6
-pub const max_whole_digits = 9
+const max_places = 6
 const limit = 1_000_000_000 * one
 
 // A number as it's written in a job, in millionths.
 pub type Number = Int where -limit < it < limit
+
+// A number that can't be negative, such as a feed.
+pub type Amount = Number where it >= 0
 
 // A length in nanometres. Those are millionths of a millimetre, so every Length can be written in a
 // job.
