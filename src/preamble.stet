@@ -1,0 +1,101 @@
+// The lines that take the machine, from whatever state it was stopped in, to an entry point.
+//
+// Every move is a G53 in millimetres, so it doesn't depend on the offsets or modes that the stopped
+// job left behind. The job's own are restored last.
+import ./blocks { Block, Fixture, fixture_count }
+import ./machine { Machine, Settings }
+import ./numbers { Amount, Length, one }
+
+const spin_up_seconds: Amount = 5 * one
+
+// A line of the preamble, with a comment for the person at the machine.
+pub data Step { block: Block, comment: Text }
+
+pub fn steps(target: Machine, clearance: Length) -> List<Step> {
+  var all = approach(target, clearance)
+  all.append(restore(target.settings))
+  all
+}
+
+fn approach(target: Machine, clearance: Length) -> List<Step> {
+  Machine { position, settings } = target
+
+  // An entry that starts above the clearance height is approached from its own height.
+  height = max(clearance, position.z)
+
+  // Coming down as the entry itself does, the bit never meets the surface faster than the job's
+  // did.
+  descent: blocks.Motion = if settings.motion == :rapid { :rapid } else { :straight }
+  [
+    step("rise to clearance height", Block {
+      units: :millimetres,
+      action: :table_move,
+      motion: :rapid,
+      z: height,
+    }),
+    step("load and measure the new bit", Block { next_bit: settings.bit, changes_bit: true }),
+    step("restore the spindle and the extractor", Block {
+      rpm: settings.rpm,
+      spindle: settings.spindle,
+      extractor_on: settings.extractor_on,
+    }),
+    step("let the spindle reach its speed", Block { action: :dwell, p: spin_up_seconds }),
+    step("travel to the entry point", Block {
+      action: :table_move,
+      motion: :rapid,
+      x: position.x,
+      y: position.y,
+    }),
+    step("come down to where the entry starts", Block {
+      action: :table_move,
+      motion: descent,
+      z: position.z,
+      feed: settings.feed,
+    }),
+  ]
+}
+
+// The units come last, since the offsets are written in millimetres.
+fn restore(settings: Settings) -> List<Step> {
+  var all = List.filled_by(fixture_count, fixture => restore_origin(settings, fixture))
+  shift = settings.shift
+  all.push(step("restore the shift", Block {
+    action: :set_shift,
+    x: shift.x,
+    y: shift.y,
+    z: shift.z,
+  }))
+
+  all.push(step("restore the modes and the next bit", Block {
+    units: settings.units,
+    coordinates: settings.coordinates,
+    fixture: settings.fixture,
+    motion: settings.motion,
+    next_bit: settings.next_bit,
+  }))
+
+  all
+}
+
+fn restore_origin(settings: Settings, fixture: Fixture) -> Step {
+  origin = settings.origins[fixture]
+  step("restore the origin of G{54 + fixture}", Block {
+    action: :set_origin,
+    p: (fixture + 1) * one,
+    x: origin.x,
+    y: origin.y,
+    z: origin.z,
+  })
+}
+
+fn step(take comment: Text, block: Block) -> Step { Step { block, comment } }
+
+// Writes the steps as lines of a job.
+pub fn text(target: Machine, clearance: Length) -> Text {
+  var lines = ""
+  for each_step in steps(target, clearance) {
+    lines.add("{each_step.block.text().pad_end(31)} ({each_step.comment})\n")
+  }
+
+  lines
+}

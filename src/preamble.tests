@@ -1,0 +1,64 @@
+import ./machine { Point }
+import ./scanner { Scanner }
+
+// Runs the text on the machine, and returns where the tool is after each line.
+fn run_text(edit machine: Machine, job: Str) -> List<Point> {
+  var positions = List<Point>()
+  for line in job.lines() {
+    var scanner = Scanner()
+    _ = scanner.read_line("{line}\n", 0)
+    machine.run(scanner.block)
+    positions.push(machine.position)
+  }
+
+  positions
+}
+
+test "a preamble, worked by hand" {
+  var target = Machine {}
+  _ = run_text(
+    edit target,
+    "T2 M6\nT3 S18000 M3 M8\nG20 G10 P2 X4 Y8\nG52 Z-0.125\nG55 X1 Y1 Z0.25\nG91 G2 F40",
+  )
+  expect text(target, 20 * one) == """
+    G21 G53 G0 Z20                  (rise to clearance height)
+    T2 M6                           (load and measure the new bit)
+    S18000 M3 M8                    (restore the spindle and the extractor)
+    G4 P5                           (let the spindle reach its speed)
+    G53 G0 X127 Y228.6              (travel to the entry point)
+    G53 G1 Z3.175 F1016             (come down to where the entry starts)
+    G10 P1 X0 Y0 Z0                 (restore the origin of G54)
+    G10 P2 X101.6 Y203.2 Z0         (restore the origin of G55)
+    G10 P3 X0 Y0 Z0                 (restore the origin of G56)
+    G10 P4 X0 Y0 Z0                 (restore the origin of G57)
+    G10 P5 X0 Y0 Z0                 (restore the origin of G58)
+    G10 P6 X0 Y0 Z0                 (restore the origin of G59)
+    G52 X0 Y0 Z-3.175               (restore the shift)
+    G20 G91 G55 G2 T3               (restore the modes and the next bit)
+
+    """
+}
+
+test "the text takes any stopped machine up, across and down to the target" (
+  stopped: Machine,
+  wanted: Machine,
+  clearance: Length,
+) {
+  // An entry has just moved, so if it cuts, it has a feed.
+  var target = wanted
+  if target.settings.feed == 0 { target.settings.motion = :rapid }
+
+  var machine = stopped
+  var path = run_text(edit machine, text(target, clearance))
+  expect machine == target
+
+  height = max(clearance, target.position.z)
+  var expected: List<Point> = [
+    Point { ..stopped.position, z: height },
+    Point { ..target.position, z: height },
+    target.position,
+  ]
+  path.dedup()
+  expected.dedup()
+  expect path == expected
+}
