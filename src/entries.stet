@@ -4,6 +4,11 @@ import ./machine { Machine }
 import ./mistakes { Mistake }
 import ./numbers { Length }
 
+pub const remembered = 16
+
+// How many entries before the latest one.
+pub type Back = Int where 0 <= it < remembered
+
 // A line of the job, by its number from 1 and the offset of its first byte.
 pub data Line { number: Size, offset: Size }
 
@@ -20,7 +25,10 @@ pub type Tracker {
   pub readonly surface: Length,
   pub readonly machine: Machine = Machine {},
   pub readonly highest: Length = 0,
-  pub readonly latest: Entry? = none,
+
+  // This is a ring, in which each new entry replaces the oldest.
+  recent: [Entry?; remembered] = [none; remembered],
+  newest: Back = 0,
 }
 
 pub fn Tracker.new(surface: Length) -> Tracker { Tracker { surface } }
@@ -30,6 +38,15 @@ pub fn Tracker.run(edit self, block: Block, line: Line) fails Mistake {
   @machine.run(block)
   @highest = max(@highest, @machine.position.z)
   if start.z >= @surface and @machine.position.z < @surface {
-    @latest = Entry { line, machine: Machine { position: start, settings: @machine.settings } }
+    @newest = (@newest + 1) % remembered
+    @recent[@newest] = Entry {
+      line,
+      machine: Machine { position: start, settings: @machine.settings },
+    }
   }
+}
+
+// Returns none if the tool hasn't entered the wood that many times.
+pub fn Tracker.entry(self, back: Back) -> Entry? {
+  @recent[(@newest + remembered - back) % remembered]
 }

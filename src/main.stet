@@ -3,7 +3,7 @@
 // Scans the job as far as the line, and then writes a preamble and copies the rest of the job.
 import cli
 import io
-import ./entries { Tracker }
+import ./entries { Back, Tracker }
 import ./numbers { Length }
 import ./restart { Refusal }
 import ./survey { BadJob, LineNumber, Survey }
@@ -15,9 +15,11 @@ data Options {
   job: cli.File,        // the cutting program
   line: LineNumber,     // the line of the file at which the bit broke, counting from 1
   out: cli.File?,       // save the new program here instead of printing it
+  list: Bool,           // list the recent entry points instead of writing a program
+  back: Back = 0,       // restart this many entry points before the latest
   clearance: Height?,   // the Z to travel at (default: the highest that the job has been)
   surface: Height = 0,  // the Z of the top of the wood
-}
+} where not list or out is none, "--list prints, so it can't go with --out"
 
 Options is cli.Cli {
   job as "JOB",
@@ -48,7 +50,8 @@ fn scan(job: io.File, options: Options) -> Tracker {
 fn write_restart(job: io.File, options: Options) {
   io.save_or_print(options.out?.path(), add => job.fail_if_changed(() => {
     tracker = job.fail_if_changed(() => scan(job, options))
-    planned = restart.plan(tracker, options.clearance.map(height => to_length(height)))
+    planned =
+      restart.plan(tracker, options.back, options.clearance.map(height => to_length(height)))
     add(planned.opening())
     job.read_with(at: planned.entry.line.offset, chunk => add(chunk))
   }))
@@ -64,7 +67,11 @@ fn run(options: Options) {
     fail cli.invalid("restart", "JOB has to be a regular file, since it's read twice")
   }
 
-  write_restart(job, options)
+  if options.list {
+    io.write_stdout(restart.list_choices(scan(job, options)))
+  } else {
+    write_restart(job, options)
+  }
 }
 
 fn main() -> u8 {

@@ -69,6 +69,21 @@ test "the clearance and the surface can be given" with scenarios {
   })
 }
 
+test "an earlier entry can be listed and chosen" with scenarios {
+  with_tool(() => {
+    expect run_command("panel 12 --list").stdout == """
+      --back 0: line 11, at X279.4 Y279.4, with T2
+      --back 1: line 7, at X127 Y228.6, with T2
+
+      """
+    expect run_command("panel 12 --back 1") == run_command("panel 7")
+    expect run_command("panel 12 --back 2") == refused(1, "{Refusal.too_far_back.message}")
+    expect run_command("panel 6 --list") == refused(1, "{Refusal.no_entry.message}")
+    expect run_command("panel 12 --back 16").exit_code == 2
+    expect run_command("panel 12 --list -o new").exit_code == 2
+  })
+}
+
 test "the rest of the job is copied byte for byte" with scenarios {
   with_tool(() => {
     write_file("odd", "Z5\r\nz-1 (é)\r\n\r\nnot a line of any job")

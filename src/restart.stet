@@ -1,21 +1,37 @@
 // Decides where a surveyed job restarts, and at what height the tool travels there.
-import ./entries { Entry, Tracker }
-import ./numbers { Length }
+import ./entries { Back, Entry, Tracker }
+import ./numbers { Length, format }
 import ./preamble
 
 pub data Restart { entry: Entry, clearance: Length }
 
 pub table Refusal | message: LogLine {
-  no_entry        | "the tool hasn't entered the wood by that line (if it should have, check --surface)"
-  no_clearance    | "the clearance height isn't above the wood's surface, so give a --clearance that is"
+  no_entry        | "the tool hasn't entered the wood by that line (is --surface right?)"
+  too_far_back    | "the tool hasn't entered the wood that many times (see --list)"
+  no_clearance    | "the clearance height isn't above the wood, so give a --clearance that is"
 }
 
 // The job has already cleared its clamps at its highest, so that's the default clearance.
-pub fn plan(tracker: Tracker, chosen_clearance: Length?) -> Restart fails Refusal {
-  entry = tracker.latest else fail :no_entry
+pub fn plan(tracker: Tracker, back: Back, chosen_clearance: Length?) -> Restart fails Refusal {
+  if tracker.entry(back: 0) is none { fail :no_entry }
+  entry = tracker.entry(back) else fail :too_far_back
   clearance = chosen_clearance else tracker.highest
   if clearance <= tracker.surface { fail :no_clearance }
   Restart { entry, clearance }
+}
+
+// Returns a line for each entry that a restart could use, with the latest first.
+pub fn list_choices(tracker: Tracker) -> Text fails Refusal {
+  if tracker.entry(back: 0) is none { fail :no_entry }
+
+  var choices = ""
+  for back in 0..entries.remembered {
+    Entry { line, machine } = tracker.entry(back) else break
+    place = "X{format(machine.position.x)} Y{format(machine.position.y)}"
+    choices.add("--back {back}: line {line.number}, at {place}, with T{machine.settings.bit}\n")
+  }
+
+  choices
 }
 
 // Returns all that goes before the rest of the job.

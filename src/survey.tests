@@ -8,7 +8,7 @@ fn survey(job: [u8], line: LineNumber, surface: Length = 0, chunk_size: Int = 40
 }
 
 fn entry_line(job: [u8], line: LineNumber, surface: Length = 0) -> Int? {
-  survey(job, line, surface).latest?.line.number
+  survey(job, line, surface).entry(back: 0)?.line.number
 }
 
 const two_cuts = """
@@ -30,11 +30,20 @@ test "the entry is the latest at or before the line" {
 
 test "an entry has its line's offset, start and settings, however the job is cut into chunks" {
   tracker = survey(two_cuts, 8, chunk_size: each(1..=20))
-  entry = tracker.latest else panic("there's an entry")
+  entry = tracker.entry(back: 0) else panic("there's an entry")
   expect two_cuts[entry.line.offset..] == "G1 Z-1 F200\nX30"
   expect entry.machine.position == Point { x: 20 * one, z: 8 * one }
   expect entry.machine.settings.feed == 200 * one
   expect tracker.highest == 8 * one
+}
+
+test "the last 16 entries are remembered, the latest first" {
+  plunges = each(1, 15, 16, 17, 40)
+  tracker = survey("Z1\nZ-1\n".repeat(plunges), 2 * plunges)
+  for back in 0..16 {
+    expected: Int? = if back < plunges { 2 * (plunges - back) } else { none }
+    expect tracker.entry(back)?.line.number == expected
+  }
 }
 
 test "touching the surface isn't entering the wood" {
