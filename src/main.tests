@@ -1,5 +1,7 @@
 // These tests run the real main on a simulated machine.
 import server/scenarios { CommandResult, check_all_or_nothing, read_file, run_command, write_file }
+import ./model { Router, millimetre }
+import ./sample_jobs
 
 const panel = """
   (Two slots in a cabin panel)
@@ -128,4 +130,63 @@ test "--out saves the restart, but never over the job or after a refusal" with s
 
 test "whatever fails, a saved restart is whole or isn't there" with scenarios {
   with_tool(() => check_all_or_nothing("panel 12 -o new"))
+}
+
+// Works out from the model what a restart for this line has to do, and checks the real one on a
+// router that another job has left in any state.
+fn check_restart(job: [Str], requested: Int, surface_mm: Int, take stopped: Router) {
+  surface = surface_mm * millimetre
+  var original = Router(), highest = 0
+  var entry: Int? = none
+  for index, line in job[..requested] {
+    move = original.run_line(line) else continue
+    highest = max(highest, move.to[2])
+    if move.from[2] >= surface and move.to[2] < surface { entry = index }
+  }
+
+  result = run_command("job {requested} --surface {surface_mm}")
+  if entry is none or highest <= surface {
+    expect result.exit_code == 1 and result.stdout == ""
+    return
+  }
+
+  rest = job[entry else panic("there's an entry")..]
+  written = result.stdout.lines()
+  expect result.exit_code == 0 and written.last_items(rest.size) == rest
+
+  var router = stopped
+  approach = router.run(written[..written.size - rest.size])
+  for move in approach {
+    expect move.to[2] >= surface and move.motion is "G0" | "G1"
+    if move.from[..2] != move.to[..2] { expect move.from[2] == highest and move.to[2] == highest }
+  }
+
+  var uninterrupted = Router()
+  _ = uninterrupted.run(job[..job.size - rest.size])
+  expect router.run(rest) == uninterrupted.run(rest)
+  expect router == uninterrupted
+}
+
+type SampleSurface = Int where -1 <= it <= 1
+
+test "a restart from any line makes the same moves as the original" (
+  seed: u64,
+  other_seed: u64,
+  surface_mm: SampleSurface,
+) with scenarios {
+  job = sample_jobs.lines(seed, 30).join("\n") + "\n"
+  other_job = sample_jobs.lines(other_seed, 20).join("\n")
+  var stopped = Router()
+  _ = stopped.run(other_job.lines())
+  with_tool(() => {
+    write_file("job", job)
+    for requested in 1..=31 { check_restart(job.lines(), requested, surface_mm, stopped) }
+  })
+}
+
+test "a restart can itself be restarted" with scenarios {
+  with_tool(() => {
+    write_file("again", panel_from_11)
+    expect run_command("again 18").stdout == panel_from_11.replace("line 11", "line 17")
+  })
 }

@@ -1,0 +1,51 @@
+// Makes valid jobs in which settings change often, and the tool keeps crossing the surface.
+import random
+
+const lengths: List<Text> = ["0", "1", "-1", "2", "-2", "0.5", "-0.125", "0.00001", "-3.14159"]
+
+fn pick(edit rng: random.Rng, choices: [Text]) -> Text { choices[rng.below(choices.size)] }
+
+// Adds one of the choices, in one case out of `odds`.
+fn maybe(edit rng: random.Rng, odds: Int, choices: [Text], edit words: List<Text>) {
+  if rng.below(odds) == 0 { words.push(pick(edit rng, choices)) }
+}
+
+pub fn lines(seed: u64, count: Int) -> List<Text> {
+  var rng = random.new(seed), motion = "G0"
+  var job: List<Text> = ["F100"]
+  for _ in 0..count {
+    var words = List<Text>()
+    maybe(edit rng, 6, ["G20", "G21"], edit words)
+    maybe(edit rng, 6, ["G90", "G91"], edit words)
+    maybe(edit rng, 6, ["G54", "G55", "G56", "G57", "G58", "G59"], edit words)
+    maybe(edit rng, 6, ["F30", "F250.5", "F1200"], edit words)
+    maybe(edit rng, 8, ["S0", "S9000", "S18000"], edit words)
+    maybe(edit rng, 8, ["T1", "T2", "T999"], edit words)
+    maybe(edit rng, 8, ["M6"], edit words)
+    maybe(edit rng, 6, ["M3", "M4", "M5"], edit words)
+    maybe(edit rng, 8, ["M8", "M9"], edit words)
+    maybe(edit rng, 20, ["M0"], edit words)
+    if rng.below(3) == 0 {
+      motion = pick(edit rng, ["G0", "G1", "G2", "G3"])
+      words.push(motion)
+    }
+
+    for letter in ["X", "Y", "Z"] {
+      if rng.below(2) == 0 { words.push("{letter}{pick(edit rng, lengths)}") }
+    }
+
+    match rng.below(10) {
+      0 => words.extend(["G10", "P{1 + rng.below(6)}"])
+      1 => words.push(pick(edit rng, ["G52", "G92"]))
+      else => {
+        maybe(edit rng, 8, ["G53"], edit words)
+        if motion is "G2" | "G3" { words.push(pick(edit rng, ["I1", "J-0.5"])) }
+      }
+    }
+
+    rng.shuffle(edit words)
+    job.push(words.join(" "))
+  }
+
+  job
+}
