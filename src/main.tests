@@ -169,19 +169,25 @@ fn check_restart(job: [Str], requested: Int, surface_mm: Int, take stopped: Rout
 
 type SampleSurface = Int where -1 <= it <= 1
 
-test "a restart from any line makes the same moves as the original" (
-  seed: u64,
-  other_seed: u64,
-  surface_mm: SampleSurface,
-) with scenarios {
-  job = sample_jobs.lines(seed, 30).join("\n") + "\n"
-  other_job = sample_jobs.lines(other_seed, 20).join("\n")
+fn check_every_line(seed: u64, surface_mm: SampleSurface) {
+  job = sample_jobs.lines(seed, 40).join("\n") + "\n"
+  other_job = sample_jobs.lines(~seed, 20).join("\n")
   var stopped = Router()
   _ = stopped.run(other_job.lines())
-  with_tool(() => {
-    write_file("job", job)
-    for requested in 1..=31 { check_restart(job.lines(), requested, surface_mm, stopped) }
-  })
+  write_file("job", job)
+  for requested in 1..=40 { check_restart(job.lines(), requested, surface_mm, stopped) }
+}
+
+test "a restart from any line makes the same moves as the original" (
+  seed: u64,
+  surface_mm: SampleSurface,
+) with scenarios {
+  with_tool(() => check_every_line(seed, surface_mm))
+}
+
+// A quick run gives the test above only a few jobs.
+test "a restart from any line of thirty fixed jobs does too" with scenarios {
+  with_tool(() => for seed in 0..30 { check_every_line(u64(seed), seed % 3 - 1) })
 }
 
 test "a restart can itself be restarted" with scenarios {

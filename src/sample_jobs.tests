@@ -13,7 +13,15 @@ fn maybe(edit rng: random.Rng, odds: Int, choices: [Text], edit words: List<Text
 pub fn lines(seed: u64, count: Int) -> List<Text> {
   var rng = random.new(seed), motion = "G0"
   var job: List<Text> = ["F100"]
-  for _ in 0..count {
+
+  // An origin of zero would hide a slip in how it's used, so most fixtures start with another.
+  for fixture in 1..=6 {
+    if rng.below(4) == 0 { continue }
+    axes = ["X", "Y", "Z"].map(letter => "{letter}{pick(edit rng, lengths)}")
+    job.push("G10 P{fixture} {axes.join(" ")}")
+  }
+
+  while job.size < count {
     var words = List<Text>()
     maybe(edit rng, 6, ["G20", "G21"], edit words)
     maybe(edit rng, 6, ["G90", "G91"], edit words)
