@@ -37,7 +37,7 @@ pub data Block {
 }
 
 // Adds a word, such as G1 or X2.5. Its letter is in upper case.
-pub fn Block.add(edit self, letter: u8, number: Number) fails Mistake {
+pub inline fn Block.add(edit self, letter: u8, number: Number) fails Mistake {
   match letter {
     'X' => set(edit @x, number)
     'Y' => set(edit @y, number)

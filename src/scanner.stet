@@ -3,6 +3,7 @@
 import ./blocks { Block }
 import ./mistakes { Mistake }
 import ./numbers { Amount, one }
+import ./quick_number { window_size }
 
 type Place =
   | between_words
@@ -38,16 +39,37 @@ pub fn Scanner.new() -> Scanner { Scanner {} }
 pub fn Scanner.read_line(edit self, chunk: [u8], from: Size) -> Size? fails Mistake {
   require from <= chunk.size
 
-  for at in from..chunk.size {
+  var at = from
+  while at < chunk.size {
+    if @place == :between_words { at = @read_common_words(chunk, at) }
     if chunk[at] == '\n' {
       @end_line()
       return at + 1
     }
 
     @read_byte(chunk[at])
+    at += 1
   }
 
   none
+}
+
+// Reads whole words at once, for as long as they have a common shape and aren't near the chunk's
+// end. Returns the first byte that it didn't read.
+inline fn Scanner.read_common_words(edit self, chunk: [u8], from: Size) -> Size fails Mistake {
+  require from < chunk.size
+
+  var at = from
+  while at + 2 + window_size < chunk.size and chunk[at] is 'A'..='Z' {
+    (number, size) = quick_number.read(chunk[at + 1..at + 1 + window_size]) else break
+    @block.add(chunk[at], number)
+    at += 1 + size
+
+    // The `else` keeps this a branch, so that the next word needn't wait for this byte to load.
+    if chunk[at] == ' ' { at += 1 } else if chunk[at] < 'A' { break }
+  }
+
+  at
 }
 
 // Completes the block. Call it yourself for a last line that has no line ending.

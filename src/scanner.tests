@@ -41,3 +41,39 @@ test "each line starts afresh" {
 }
 
 test "any block reads back as it was written" (block: Block) { expect scan(block.text()) == block }
+
+type Outcome = read(Block) | refused(Mistake)
+
+// The padding lets every word take the quick path, while chunks of one byte never do.
+fn expect_both_paths_agree(line: [u8]) {
+  padded = concat([line, ";", " ".repeat(20)])
+  quick = Outcome.read(scan(padded)) catch mistake { Outcome.refused(mistake) }
+  plain = Outcome.read(scan(padded, chunk_size: 1)) catch mistake { Outcome.refused(mistake) }
+  expect quick == plain
+}
+
+test "whole words and single bytes agree on numbers of every shape" {
+  digits = each("98765432109", "00000000000", "99999999999", "10203040506")
+  for sign in ["", "-", "+"] {
+    for whole_size in 0..=10 {
+      expect_both_paths_agree("X{sign}{digits[..whole_size]}Y1")
+      for places in 0..=9 {
+        expect_both_paths_agree("X{sign}{digits[..whole_size]}.{digits[1..1 + places]} Y1")
+      }
+    }
+  }
+}
+
+test "whole words and single bytes agree whatever byte is changed" {
+  for at in 0..14 {
+    for byte in 0..=255 {
+      var line = copy "G1 X-12.345Y6 ".bytes
+      line[at] = u8(byte)
+      expect_both_paths_agree(line)
+    }
+  }
+}
+
+test "whole words and single bytes agree on any block" (block: Block) {
+  expect_both_paths_agree(block.text())
+}
