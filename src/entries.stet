@@ -30,10 +30,29 @@ pub type Tracker {
   recent: [Entry?; remembered] = [none; remembered],
   newest: Back = 0,
 }
+  // No entry starts in the wood.
+  claim every slot in @recent {
+    if slot is some(entry) { entry.machine.position.z >= @surface }
+  }
 
 pub fn Tracker.new(surface: Length) -> Tracker { Tracker { surface } }
 
 pub fn Tracker.run(edit self, block: Block, line: Line) fails Mistake {
+  // A line that takes the tool into the wood becomes the latest entry, and no other line does.
+  claim if succeeds {
+    if old @machine.position.z >= @surface and @machine.position.z < @surface {
+      @entry(0) == Entry {
+        line,
+        machine: Machine { position: old @machine.position, settings: @machine.settings },
+      } and every back in 1..remembered { @entry(back) == (old self).entry(back - 1) }
+    } else {
+      every back in 0..remembered { @entry(back) == (old self).entry(back) }
+    }
+  }
+
+  claim @surface == old @surface
+  claim if succeeds { @highest == max(old @highest, @machine.position.z) }
+
   start = @machine.position
   @machine.run(block)
   @highest = max(@highest, @machine.position.z)

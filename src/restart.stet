@@ -13,6 +13,13 @@ pub table Refusal | message: LogLine {
 
 // The job has already cleared its clamps at its highest, so that's the default clearance.
 pub fn plan(tracker: Tracker, back: Back, chosen_clearance: Length?) -> Restart fails Refusal {
+  claim if succeeds { tracker.entry(back) == result.entry }
+
+  // The tool travels above the wood, and stops before it's in the wood.
+  claim if succeeds {
+    result.clearance > tracker.surface and result.entry.machine.position.z >= tracker.surface
+  }
+
   if tracker.entry(back: 0) is none { fail :no_entry }
   entry = tracker.entry(back) else fail :too_far_back
   clearance = chosen_clearance else tracker.highest
