@@ -4,6 +4,8 @@ import ./machine { Machine }
 import ./mistakes { Mistake }
 import ./numbers { Length }
 
+part proofs/entries
+
 pub const remembered = 16
 
 // How many entries before the latest one.
@@ -30,9 +32,11 @@ pub type Tracker {
   recent: [Entry?; remembered] = [none; remembered],
   newest: Back = 0,
 }
-  // No entry starts in the wood.
+  // No entry starts in the wood, or cuts without a feed.
   claim every slot in @recent {
-    if slot is some(entry) { entry.machine.position.z >= @surface }
+    if slot is some(entry) {
+      entry.machine.position.z >= @surface and entry.machine.settings.can_move()
+    }
   }
 
 pub fn Tracker.new(surface: Length) -> Tracker { Tracker { surface } }

@@ -72,6 +72,8 @@ fn Settings.update(edit self, block: Block) fails Mistake {
   if block.extractor_on is some(is_on) { @extractor_on = is_on }
 }
 
+pub fn Settings.can_move(self) -> Bool { @motion == :rapid or @feed > 0 }
+
 // An arc is level or a helix, so like a straight move it's never lower than its lower end.
 fn Machine.move(edit self, block: Block) fails Mistake {
   if not has_axis(block) and not has_centre(block) { return }
@@ -85,7 +87,7 @@ fn Machine.move(edit self, block: Block) fails Mistake {
     fail :stray_centre
   }
 
-  if @settings.motion != :rapid and @settings.feed == 0 { fail :no_feed }
+  if not @settings.can_move() { fail :no_feed }
 
   (from_x, from_y, from_z) = @measured_from(block)
   if block.x is some(x) { @position.x = in_reach(from_x + to_length(x, units)) }

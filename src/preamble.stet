@@ -6,6 +6,8 @@ import ./blocks { Block, Fixture, fixture_count }
 import ./machine { Machine, Settings }
 import ./numbers { Amount, Length, one }
 
+part proofs/preamble
+
 const spin_up_seconds: Amount = 5 * one
 
 // A line of the preamble, with a comment for the person at the machine.

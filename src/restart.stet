@@ -15,6 +15,8 @@ pub table Refusal | message: LogLine {
 pub fn plan(tracker: Tracker, back: Back, chosen_clearance: Length?) -> Restart fails Refusal {
   claim if succeeds { tracker.entry(back) == result.entry }
 
+  claim if succeeds { result.entry.machine.settings.can_move() }
+
   // The tool travels above the wood, and stops before it's in the wood.
   claim if succeeds {
     result.clearance > tracker.surface and result.entry.machine.position.z >= tracker.surface
