@@ -11,8 +11,10 @@ pub const remembered = 16
 // How many entries before the latest one.
 pub type Back = Int where 0 <= it < remembered
 
-// A line of the job, by its number from 1 and the offset of its first byte.
-pub data Line { number: Size, offset: Size }
+pub type LineNumber = Size where it >= 1
+
+// A line of the job, with the offset of its first byte.
+pub data Line { number: LineNumber, offset: Size }
 
 // A line whose move begins at or above the wood's surface, and ends below it.
 pub data Entry {

@@ -3,10 +3,12 @@
 // Scans the job as far as the line, and then writes a preamble and copies the rest of the job.
 import cli
 import io
-import ./entries { Back, Tracker }
+import ./entries { Back, LineNumber, Tracker }
 import ./numbers { Length }
 import ./restart { Refusal }
-import ./survey { BadJob, LineNumber, Survey }
+import ./survey { BadJob, Survey }
+
+must only panic explicitly
 
 type Height = Decimal(6) where -1_000_000_000 < it < 1_000_000_000
 

@@ -13,6 +13,11 @@ pub table Refusal | message: LogLine {
 
 // The job has already cleared its clamps at its highest, so that's the default clearance.
 pub fn plan(tracker: Tracker, back: Back, chosen_clearance: Length?) -> Restart fails Refusal {
+  claim succeeds
+    == (tracker.entry(0) is not none
+      and tracker.entry(back) is not none
+      and (chosen_clearance else tracker.highest) > tracker.surface)
+  claim if succeeds { result.clearance == (chosen_clearance else tracker.highest) }
   claim if succeeds { tracker.entry(back) == result.entry }
 
   claim if succeeds { result.entry.machine.settings.can_move() }

@@ -38,6 +38,7 @@ pub fn Scanner.new() -> Scanner { Scanner {} }
 // chunk ends first.
 pub fn Scanner.read_line(edit self, chunk: [u8], from: Size) -> Size? fails Mistake {
   require from <= chunk.size
+  claim if succeeds and result is some(next) { from < next <= chunk.size }
 
   var at = from
   while at < chunk.size {

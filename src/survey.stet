@@ -1,10 +1,8 @@
 // Scans a job from its start through the requested line, a chunk at a time.
-import ./entries { Line, Tracker }
+import ./entries { Line, LineNumber, Tracker }
 import ./mistakes { Mistake }
 import ./numbers { Length }
 import ./scanner { Scanner }
-
-pub type LineNumber = Size where it >= 1
 
 pub type BadJob = mistake(line: Size, Mistake) | ends_early(last_line: Size)
 
@@ -34,14 +32,17 @@ pub fn Survey.new(requested: LineNumber, surface: Length) -> Survey {
 pub fn Survey.is_done(self) -> Bool { @line.number > @requested }
 
 pub fn Survey.read(edit self, chunk: [u8]) fails BadJob {
+  // A job of any size is scanned in the survey's own few kilobytes.
+  claim never allocates
+
   var at: Size = 0
   while not @is_done() {
     next = @scanner.read_line(chunk, at) catch mistake { fail :mistake(@line.number, mistake) }
     at = next else break
-    @run_line(next_offset: @bytes_read + at)
+    @run_line(next_offset: advance(@bytes_read, at))
   }
 
-  @bytes_read += chunk.size
+  @bytes_read = advance(@bytes_read, chunk.size)
 }
 
 // Call this when the survey is done or the job has no more bytes.
@@ -64,5 +65,9 @@ fn Survey.run_line(edit self, next_offset: Size) fails BadJob {
   }
 
   @scanner.begin_line()
-  @line = Line { number: @line.number + 1, offset: next_offset }
+  @line = Line { number: advance(@line.number, 1), offset: next_offset }
+}
+
+fn advance(count: Size, more: Size) -> Size {
+  Size.of(count + more) else panic("no job has 2^56 bytes")
 }
