@@ -1,4 +1,5 @@
 // These tests run the real main on a simulated machine.
+import sim
 import server/scenarios { CommandResult, check_all_or_nothing, read_file, run_command, write_file }
 import ./model { Router, millimetre }
 import ./sample_jobs
@@ -100,6 +101,10 @@ test "a job that can't be restarted gets a reason and no program" with scenarios
     expect run_command("panel 15") == refused(1, "the job ends at line 14")
     expect run_command("panel 12 --clearance 0") == no_clearance
 
+    write_file("empty", "")
+    expect run_command("empty 1") == refused(1, "the job is empty")
+    write_file("short", "Z5\nZ-1")
+    expect run_command("short 3") == refused(1, "the job ends at line 2")
     write_file("low", "X5\nZ-1\n")
     expect run_command("low 2") == no_clearance
     write_file("bad", "Z5\nZ-1\nG81\n")
@@ -130,6 +135,30 @@ test "--out saves the restart, but never over the job or after a refusal" with s
 
 test "whatever fails, a saved restart is whole or isn't there" with scenarios {
   with_tool(() => check_all_or_nothing("panel 12 -o new"))
+}
+
+test "a job that's edited during a run isn't mixed with its old self" with scenarios {
+  with_tool(() => {
+    // This moves every later line, and changes the units.
+    edited = panel.replace("G20 T2", "T2")
+    write_file("edited", edited)
+    from_edited = run_command("edited 12").stdout
+
+    operation = each(1..=30)
+    (result, edit_made) = sim.pause_at_file_operation(
+      operation,
+      1m,
+      () => run_command("panel 12 -o new"),
+      _ => write_file("panel", edited),
+    )
+
+    if operation == 30 { expect edit_made is none }  // So no operation was left out.
+    if result.exit_code == 0 {
+      expect read_file("new") == panel_from_11 or read_file("new") == from_edited
+    } else {
+      expect result.exit_code == 2 and read_file("new") is none
+    }
+  })
 }
 
 // Works out from the model what a restart for this line has to do, and checks the real one on a
