@@ -24,3 +24,14 @@ SPEC.md is a short brief, so these were decided without the owner.
 4. If the command can't be sure of a restart, it says why and writes no program.
 5. My original job is never changed, and a saved restart is never half written.
 6. A job of any size is scanned in the same small amount of memory.
+
+## Other rules that a user would notice
+- The first move goes straight to clearance height, so a tool that's parked higher comes down to it.
+- If the entry starts above the given clearance, the tool travels at the entry's height instead.
+- A clearance that isn't above the surface is refused, even when it's the default.
+- The tool comes down at the entry move's own speed, which is rapid only if that move is.
+- The preamble always changes the bit, and then waits 5 seconds for the spindle.
+- A line past the end of the file, or past M2 or M30, is refused, since the machine never ran it.
+- Lines after the requested one are copied byte for byte, and aren't checked.
+- The job has to be a regular file, and not a pipe. If it changes during a run, the run fails.
+- `--out` can't be the job itself, and a run that fails leaves an earlier `--out` file as it was.
