@@ -5,6 +5,7 @@
 import ./blocks { Block, Fixture, fixture_count }
 import ./machine { Machine, Settings }
 import ./numbers { Amount, Length, one }
+import ./safety { Goal, Progress }
 
 part proofs/preamble
 

@@ -1,50 +1,69 @@
-// Proves what the preamble's blocks do to the machine. Nothing calls these functions.
+// Proves what the preamble's blocks do to the machine.
 part of preamble
 
-// Whatever state the machine was stopped in, it accepts every step and ends up exactly as the
-// target is. On the way it only moves sideways at clearance height or above, and it never goes
-// lower than the target.
-pub fn is_safe_and_exact(stopped: Machine, target: Machine, clearance: Length) -> Bool {
-  require target.settings.can_move()
-  claim succeeds and result
-
-  var machine = stopped
-  for at, next in steps(target, clearance) {
-    invariant is_ready_for(at, machine, target, clearance)
-
-    from = machine.position
-    machine.run(next.block)
-    to = machine.position
-    is_sideways = from.x != to.x or from.y != to.y
-    if is_sideways and (from.z < clearance or to.z < clearance) { return false }
-    if to.z < target.position.z { return false }
-    if machine.settings.motion is :clockwise | :counterclockwise and from != to { return false }
-  }
-
-  machine == target
-}
-
 // What the first `done` steps have achieved.
-spec fn is_ready_for(done: Int, machine: Machine, target: Machine, clearance: Length) -> Bool {
-  now = machine.settings
+spec fn is_ready_for(done: Int, progress: Progress, goal: Goal) -> Bool {
+  Machine { position, settings } = progress.machine
+  target = goal.target
   wanted = target.settings
-  (if 1 <= done < 14 { now.units == :millimetres })
-    and (if 1 <= done < 6 { machine.position.z == max(clearance, target.position.z) })
-    and (if done >= 2 { now.bit == wanted.bit })
+  (if 1 <= done < 14 { settings.units == :millimetres })
+    and (if 1 <= done < 6 { position.z == max(goal.clearance, target.position.z) })
+    and (if done >= 2 { settings.bit == wanted.bit and progress.has_new_bit })
     and (if done >= 3 {
-      now.rpm == wanted.rpm
-        and now.spindle == wanted.spindle
-        and now.extractor_on == wanted.extractor_on
+      settings.rpm == wanted.rpm
+        and settings.spindle == wanted.spindle
+        and settings.extractor_on == wanted.extractor_on
     })
+    and (if done >= 4 { progress.is_up_to_speed })
     and (if done >= 5 {
-      machine.position.x == target.position.x and machine.position.y == target.position.y
+      position.x == target.position.x and position.y == target.position.y
     })
     and (if done >= 6 {
-      machine.position.z == target.position.z and now.feed == wanted.feed
+      position.z == target.position.z and settings.feed == wanted.feed
     })
     and (every fixture in 0..fixture_count {
-      if done >= 7 + fixture { now.origins[fixture] == wanted.origins[fixture] }
+      if done >= 7 + fixture { settings.origins[fixture] == wanted.origins[fixture] }
     })
-    and (if done >= 13 { now.shift == wanted.shift })
-    and (if done >= 14 { machine == target })
+    and (if done >= 13 { settings.shift == wanted.shift })
+    and (if done >= 14 { progress.machine == target })
 }
+
+proof fn step_is_safe(goal: Goal, all: [Step], done: Int, progress: Progress) {
+  require goal.target.settings.can_move() and goal.target.position.z >= goal.surface
+  require steps(goal.target, goal.clearance) returns _
+  require all == steps(goal.target, goal.clearance)
+  require 0 <= done < all.size and is_ready_for(done, progress, goal)
+  claim all.size == 14
+  claim progress.after(all[done].block) returns next
+      and goal.allows(progress, all[done].block, next)
+      and is_ready_for(done + 1, next, goal) by {
+    cases done
+  }
+}
+
+proof fn rest_is_safe(goal: Goal, all: [Step], done: Int, progress: Progress) {
+  require goal.target.settings.can_move() and goal.target.position.z >= goal.surface
+  require steps(goal.target, goal.clearance) returns _
+  require all == steps(goal.target, goal.clearance)
+  require 0 <= done <= all.size and is_ready_for(done, progress, goal)
+  decreases all.size - done
+  claim goal.is_reached(progress, blocks_of(all)[done..])
+
+  if done < all.size {
+    step_is_safe(goal, all, done, progress)
+    rest_is_safe(goal, all, done + 1, progress.after(all[done].block))
+  }
+}
+
+// Whatever state the machine was stopped in, the steps take it safely to the target.
+pub proof fn is_safe_and_exact(stopped: Machine, goal: Goal) {
+  require goal.target.settings.can_move() and goal.target.position.z >= goal.surface
+  claim goal.is_reached(
+    Progress { machine: stopped },
+    blocks_of(steps(goal.target, goal.clearance)),
+  )
+
+  rest_is_safe(goal, steps(goal.target, goal.clearance), 0, Progress { machine: stopped })
+}
+
+pub spec fn blocks_of(all: [Step]) -> [Block] { all.map(each_step => each_step.block) }

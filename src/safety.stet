@@ -1,0 +1,74 @@
+// What it means for some lines to take a stopped machine safely to an entry point. This is only for
+// claims. It names the harms, and doesn't say which lines a preamble should have.
+import ./blocks { Block }
+import ./machine { Machine }
+import ./mistakes { Mistake }
+import ./numbers { Length, one }
+
+// The machine partway through the lines, with what it doesn't itself remember.
+pub spec data Progress {
+  machine: Machine,
+  has_new_bit: Bool = false,
+  is_up_to_speed: Bool = false,  // It has waited 5 seconds since the spindle was last touched.
+}
+
+pub spec fn Progress.after(self, block: Block) -> Progress fails Mistake {
+  var machine = @machine
+  machine.run(block)
+  waits = block.action is some(:dwell) and (block.p else 0) >= 5 * one
+  touches_spindle = block.changes_bit or block.spindle is not none or block.rpm is not none
+  Progress {
+    machine,
+    has_new_bit: @has_new_bit or block.changes_bit,
+    is_up_to_speed: not touches_spindle and (waits or @is_up_to_speed),
+  }
+}
+
+// The broken bit has been replaced, and the new one is turning as it will for the cut.
+pub spec fn Progress.is_ready_to_cut(self, target: Machine) -> Bool {
+  now = @machine.settings
+  wanted = target.settings
+  @has_new_bit
+    and @is_up_to_speed
+    and (now.bit, now.rpm, now.spindle) == (wanted.bit, wanted.rpm, wanted.spindle)
+    and now.extractor_on == wanted.extractor_on
+}
+
+// A feed doesn't limit a rapid move.
+spec fn is_no_faster(machine: Machine, target: Machine) -> Bool {
+  target.settings.motion == :rapid
+    or (machine.settings.motion != :rapid and machine.settings.feed <= target.settings.feed)
+}
+
+// Where a restart is going, and the heights that it has to respect on the way.
+pub spec data Goal { target: Machine, clearance: Length, surface: Length }
+
+pub spec fn Goal.allows(self, before: Progress, block: Block, after: Progress) -> Bool {
+  from = before.machine.position
+  to = after.machine.position
+  stays_clear = from.z >= @clearance and to.z >= @clearance
+
+  // Every move is straight, since even an arc that ends where it starts goes sideways.
+  (block.i is none and block.j is none)
+    // The tool only moves sideways, or has its bit changed, at clearance height or above.
+    and (if from.x != to.x or from.y != to.y or block.changes_bit { stays_clear })
+    // It may start in the wood, but no line leaves it there, or lower than the target.
+    and (if block != Block {} { to.z >= @surface and to.z >= @target.position.z })
+    // It only comes down from there when it's ready to cut, and no faster than the entry's move.
+    and (if to.z < from.z and to.z < @clearance {
+      before.is_ready_to_cut(@target)
+        and after.is_ready_to_cut(@target)
+        and is_no_faster(after.machine, @target)
+    })
+    // Nothing pauses or ends the job.
+    and block.stop is none
+}
+
+// The machine accepts every line, each is allowed, and they leave it exactly as the target is.
+pub spec fn Goal.is_reached(self, from: Progress, lines: [Block]) -> Bool {
+  decreases lines.size
+
+  block = lines.first() else return from.machine == @target and from.is_ready_to_cut(@target)
+  next = from.after(block) catch _ { return false }
+  @allows(from, block, next) and @is_reached(next, lines[1..])
+}
