@@ -1,6 +1,9 @@
 // Reads a number eight bytes at a time, with no branch for each digit. It takes the shapes that
 // fill real jobs, and leaves the rest, including every mistake, to the scanner's loop over bytes.
 import ./numbers { Number, one }
+import ./spelling { Spelling, are_digits, continues, place_value, spells }
+
+part proofs/quick_number
 
 // The most that `read` looks at: a sign, seven digits, a point and eight more bytes.
 pub const window_size = 17
@@ -14,14 +17,30 @@ type DigitCount = Int where 0 <= it <= 8
 pub inline fn read(window: [u8]) -> (Number, Size)? {
   require window.size == window_size
 
+  // It takes a whole number, and gives exactly what its digits say.
+  claim if result is some((number, size)) {
+    size < window_size
+      and spells(window[..size], number)
+      and not continues(window[..size], window[size])
+  }
+
   // Most lines begin with a code such as G1.
-  if window[0] is '0'..='9' and window[1] <= ' ' { return (Int(window[0] - '0') * one, 1) }
+  if window[0] is '0'..='9' and window[1] <= ' ' {
+    proof spelled_in(window, 0, 1, 1)
+    return (Int(window[0] - '0') * one, 1)
+  }
 
   is_negative = window[0] == '-'
   start = Int(is_negative)
   whole = digit_values(window, start)
   whole_size = count_digits(whole)
   if whole_size == 0 or whole_size == 8 { return none }
+
+  proof {
+    counts_digits(whole)
+    reads_digits(window, start, whole_size)
+    adds_whole(whole, whole_size)
+  }
 
   var end = start + whole_size
   var magnitude = to_decimal(whole <<% (64 - 8 * whole_size)) * one
@@ -30,11 +49,18 @@ pub inline fn read(window: [u8]) -> (Number, Size)? {
     places = count_digits(fraction)
     if places > 6 { return none }
 
+    proof {
+      counts_digits(fraction)
+      reads_digits(window, end + 1, places)
+      adds_fraction(fraction, places)
+    }
+
     // With two zeros before them and zeros after them, the digits count millionths.
     magnitude += to_decimal((fraction & ((u64(1) << (8 * places)) - 1)) <<% 16)
     end += 1 + places
   }
 
+  proof spelled_in(window, start, start + whole_size, end)
   (if is_negative { -magnitude } else { magnitude }, end)
 }
 
@@ -54,6 +80,10 @@ inline fn count_digits(values: u64) -> DigitCount {
 
 // Joins eight digits into pairs, then fours, and then one number.
 inline fn to_decimal(digits: u64) -> Int {
+  claim if has_digits(digits, 8) { result == leading_value(digits, 8) } by {
+    unfold leading_value(digits, 8) 9
+  }
+
   pairs = (digits *% 10 +% (digits >> 8)) & 0x00FF_00FF_00FF_00FF
   fours = (pairs *% 100 +% (pairs >> 16)) & 0x0000_FFFF_0000_FFFF
   Int(fours & 0xFFFF) * 10_000 + Int(fours >> 32)
