@@ -2,8 +2,11 @@
 // length, and the input can be cut into chunks anywhere.
 import ./blocks { Block }
 import ./mistakes { Mistake }
-import ./numbers { Amount, one }
+import ./numbers { Amount, Number, one }
 import ./quick_number { window_size }
+import ./spelling { Spelling, are_digits, continues, place_value, spells }
+
+part proofs/scanner
 
 type Place =
   | between_words
@@ -34,15 +37,72 @@ pub type Scanner {
 
 pub fn Scanner.new() -> Scanner { Scanner {} }
 
+// For claims, this is what comes of reading a line one byte at a time.
+pub spec type Reading = going(Scanner) | refused(Mistake)
+
+pub spec fn Reading.after(self, bytes: [u8]) -> Reading {
+  decreases bytes.size
+  claim if self is :refused(_) { result == self }
+
+  if bytes.size == 0 { self } else { @after_byte(bytes[0]).after(bytes[1..]) }
+}
+
+pub spec fn Reading.after_byte(self, byte: u8) -> Reading {
+  :going(scanner) = self else return self
+  var next = scanner
+  if byte == '\n' {
+    next.end_line() catch mistake { return :refused(mistake) }
+  } else {
+    next.read_byte(byte) catch mistake { return :refused(mistake) }
+  }
+
+  next.reading()
+}
+
+// This leaves out a word that has ended, since nothing looks at it again.
+pub spec fn Scanner.reading(self) -> Reading {
+  is_in_word = @place is :after_letter | :in_whole | :in_fraction
+  :going(if is_in_word { self } else { Scanner { ..self, word: Word {} } })
+}
+
+pub spec fn between_words(block: Block) -> Reading { :going(Scanner { block }) }
+
+// Where the line that's being read at `from` has its LF, or the text's size if it has none.
+pub spec fn line_end(text: [u8], from: Int) -> Int {
+  require 0 <= from <= text.size
+  decreases text.size - from
+  claim from <= result <= text.size
+  claim result == text.size or text[result] == '\n'
+  claim every at in from..result { text[at] != '\n' }
+
+  if from == text.size or text[from] == '\n' { from } else { line_end(text, from + 1) }
+}
+
 // Reads to the end of the current line, and returns where the next one starts. Returns none if the
 // chunk ends first.
 pub fn Scanner.read_line(edit self, chunk: [u8], from: Size) -> Size? fails Mistake {
   require from <= chunk.size
   claim if succeeds and result is some(next) { from < next <= chunk.size }
 
+  // It stops just after the first LF, and reads or refuses exactly what the byte loop would.
+  spec end = line_end(chunk, from)
+  spec stop = min(end + 1, chunk.size)
+  spec plain = (old self).reading().after(chunk[from..stop])
+  claim if succeeds {
+    if end < chunk.size { result == end + 1 } else { result is none }
+  }
+
+  claim if succeeds { plain == @reading() }
+  claim if fails mistake { plain == :refused(mistake) }
+
   var at = from
   while at < chunk.size {
+    invariant from <= at <= end
+    invariant plain == @reading().after(chunk[at..stop])
+
     if @place == :between_words { at = @read_common_words(chunk, at) }
+    prove chunk[at..stop][1..] == chunk[at + 1..stop]
+    prove plain == @reading().after_byte(chunk[at]).after(chunk[at + 1..stop])
     if chunk[at] == '\n' {
       @end_line()
       return at + 1
@@ -59,12 +119,28 @@ pub fn Scanner.read_line(edit self, chunk: [u8], from: Size) -> Size? fails Mist
 // end. Returns the first byte that it didn't read.
 inline fn Scanner.read_common_words(edit self, chunk: [u8], from: Size) -> Size fails Mistake {
   require from < chunk.size
+  proved require @place == :between_words
+  spec end = line_end(chunk, from)
+  spec stop = min(end + 1, chunk.size)
+  spec plain = (old self).reading().after(chunk[from..stop])
+  claim if succeeds {
+    from <= result < stop and plain == @reading().after(chunk[result..stop])
+  }
+
+  claim if fails mistake { plain == :refused(mistake) }
 
   var at = from
   while at + 2 + window_size < chunk.size and chunk[at] is 'A'..='Z' {
+    invariant from <= at < stop and @place == :between_words
+    invariant plain == between_words(@block).after(chunk[at..stop])
+
     (number, size) = quick_number.read(chunk[at + 1..at + 1 + window_size]) else break
+    prove chunk[at + 1..at + 1 + window_size][..size] == chunk[at + 1..at + 1 + size]
+    proof reads_word_in(@block, chunk, at, at + 1 + size, end, number)
     @block.add(chunk[at], number)
     at += 1 + size
+
+    prove chunk[at..stop][1..] == chunk[at + 1..stop]
 
     // The `else` keeps this a branch, so that the next word needn't wait for this byte to load.
     if chunk[at] == ' ' { at += 1 } else if chunk[at] < 'A' { break }

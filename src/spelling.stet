@@ -52,3 +52,8 @@ pub spec fn spells(text: [u8], number: Int) -> Bool {
 pub spec fn continues(text: [u8], byte: u8) -> Bool {
   '0' <= byte <= '9' or (byte == '.' and not text.has('.'))
 }
+
+pub proof fn has_no_line_end(text: [u8], number: Int) {
+  require spells(text, number)
+  claim not text.has('\n')
+}
