@@ -10,7 +10,7 @@ pub proof fn reads_in_pieces(reading: Reading, first: [u8], second: [u8]) {
   }
 }
 
-proof fn reads_last_byte(reading: Reading, bytes: [u8]) {
+pub proof fn reads_last_byte(reading: Reading, bytes: [u8]) {
   require bytes.size > 0
   claim reading.after(bytes)
     == reading.after(bytes[..bytes.size - 1]).after_byte(bytes[bytes.size - 1])
