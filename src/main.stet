@@ -6,7 +6,7 @@ import io
 import ./entries { Back, LineNumber, Tracker }
 import ./numbers { Length }
 import ./restart { Refusal }
-import ./survey { BadJob, Survey }
+import ./survey { BadJob, Survey, plain_survey }
 
 must only panic explicitly
 
@@ -34,9 +34,28 @@ Options is cli.Cli {
 fn to_length(height: Height) -> Length { height.units }
 
 fn scan(job: io.File, options: Options) -> Tracker {
+  // If the file doesn't change meanwhile, this finds what a plain pass over its lines does.
+  claim never uses files except [files.read]
+  claim every contents: List<u8> {
+    if io.holds(job.name, contents) {
+      (if succeeds {
+        plain_survey(contents, options.line, options.surface.units) == result
+      })
+        and (if fails BadJob(problem) {
+          plain_survey(contents, options.line, options.surface.units) fails problem
+        })
+    }
+  }
+
   var so_far = Survey(options.line, to_length(options.surface))
   var buffer = List.filled(1 << 16, u8(0)), at = 0
   while not so_far.is_done() {
+    invariant buffer.size > 0 and at == so_far.bytes_read
+    invariant so_far.is_for(options.line, options.surface.units)
+    invariant every contents: List<u8> {
+      if io.holds(job.name, contents) { so_far.has_read(contents) }
+    }
+
     size = job.read_at(at, edit buffer)
     if size == 0 { break }
     so_far.read(buffer[..size])

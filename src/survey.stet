@@ -58,6 +58,10 @@ pub spec fn Survey.expected(self, job: [u8]) -> Tracker fails BadJob {
   plain_survey(job, @requested, @tracker.surface)
 }
 
+pub spec fn Survey.is_for(self, requested: Int, surface: Int) -> Bool {
+  @requested == requested and @tracker.surface == surface
+}
+
 // The survey has been given the job's first bytes, in chunks of any sizes.
 pub spec fn Survey.has_read(self, job: [u8]) -> Bool {
   require job.size <= Size.max_items()
