@@ -1,5 +1,6 @@
 // These tests run the real main on a simulated machine.
 import sim
+import tasks
 import server/scenarios { CommandResult, check_all_or_nothing, read_file, run_command, write_file }
 import ./model { Router, millimetre }
 import ./sample_jobs
@@ -223,5 +224,20 @@ test "a restart can itself be restarted" with scenarios {
   with_tool(() => {
     write_file("again", panel_from_11)
     expect run_command("again 18").stdout == panel_from_11.replace("line 11", "line 17")
+  })
+}
+
+fn main_in_a_megabyte() -> u8 {
+  tasks.isolated(limits: tasks.Limits { memory: 1 << 20 }, () => main()) catch report {
+    panic("the command was stopped: {report}")
+  }
+}
+
+// /dev/null keeps nothing, so the fake disk's memory isn't counted as the command's.
+test "a job that's far larger than the memory allowed is scanned and copied" with scenarios {
+  set_time_limit(120s)
+  job = "Z5\nZ-1\n" + "X1 ({"a long comment ".repeat(20)})\n".repeat(20_000)
+  scenarios.run(main_in_a_megabyte, autostart: false, files: [("long", job)], () => {
+    expect run_command("long 20002 -o /dev/null") == CommandResult {}
   })
 }
