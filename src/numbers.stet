@@ -1,5 +1,8 @@
 // The numbers of the machine language. They're whole counts of millionths, so nothing is ever
 // rounded, and a million relative moves add up to exactly what the machine makes of them.
+import ./spelling { Spelling, are_digits, place_value, spells }
+
+part proofs/numbers
 
 pub const one = 1_000_000
 const max_places = 6
@@ -37,12 +40,27 @@ pub fn to_whole(number: Number) -> Int? {
 
 // Writes the number exactly, in as few digits as that takes.
 pub fn format(number: Number) -> Text {
+  claim spells(result, number)
+
   sign = if number < 0 { "-" } else { "" }
   whole = number.abs() / one
   fraction = number.abs() % one
+  proof spelled_with(number, [])
   if fraction == 0 { return "{sign}{whole}" }
 
   var text = "{sign}{whole}.{fraction.zero_pad(max_places)}"
-  while text.ends_with("0") { _ = text.pop() }
+  proof has_six_places(fraction)
+  spec var digits = zero_padded(fraction, max_places)
+  while text.ends_with("0") {
+    invariant text == spelling_of(number, digits).text()
+    invariant 1 <= digits.size <= 6 and are_digits(digits)
+    invariant value_of_digits(digits, 10) * place_value(digits.size) == fraction
+
+    proof drops_zero(number, digits)
+    _ = text.pop()
+    spec digits = digits[..digits.size - 1]
+  }
+
+  proof spelled_with(number, digits)
   text
 }
