@@ -1,6 +1,10 @@
 // A block is what one line of a job says. The order of its words doesn't matter.
 import ./mistakes { Mistake }
-import ./numbers { Amount, Number, Units }
+import ./numbers { Amount, Number, Units, one }
+import ./scanner { between_words, reads_in_pieces, reads_word, with_word }
+import ./spelling { has_no_line_end, spells }
+
+part proofs/blocks
 
 pub const fixture_count = 6
 
@@ -104,69 +108,104 @@ fn to_bit(number: Number) -> Bit fails Mistake {
   Bit.of(whole) else fail :bad_bit
 }
 
+const part_count = 18
+
+data Word { letter: Capital, number: Number }
+
+type Capital = u8 where 'A' <= it <= 'Z'
+
+// The whole number after a G, an M or a T.
+type Code = Int where 0 <= it <= 999
+
 // Writes the block as a line of a job, without a line ending.
 pub fn Block.text(self) -> Text {
-  var words = List<Text>()
-  if @units is some(units) { words.push(units_code(units)) }
-  if @coordinates is some(coordinates) { words.push(coordinates_code(coordinates)) }
-  if @fixture is some(fixture) { words.push("G{54 + fixture}") }
-  if @action is some(action) { words.push(action_code(action)) }
-  if @motion is some(motion) { words.push(motion_code(motion)) }
-  push_word(edit words, "P", @p)
-  push_word(edit words, "X", @x)
-  push_word(edit words, "Y", @y)
-  push_word(edit words, "Z", @z)
-  push_word(edit words, "I", @i)
-  push_word(edit words, "J", @j)
-  push_word(edit words, "F", @feed)
-  push_word(edit words, "S", @rpm)
-  if @next_bit is some(bit) { words.push("T{bit}") }
-  if @changes_bit { words.push("M6") }
-  if @spindle is some(spindle) { words.push(spindle_code(spindle)) }
-  if @extractor_on is some(is_on) {
-    words.push(if is_on { "M8" } else { "M9" })
+  // The scanner reads it back as the same block, once a space has ended its last word.
+  claim between_words(Block {}).after(result.bytes + [' ']) == between_words(self)
+  claim not result.has('\n')
+
+  var text = ""
+  for at, slot in @words() {
+    invariant says(text, @first_parts(at)) and not text.has('\n')
+
+    proof adds_next_part(self, at)
+    word = slot else continue
+    digits = numbers.format(word.number)
+    proof says_one_more(text, @first_parts(at), word, digits)
+    if not text.is_empty() { text.push(' ') }
+    text.push(word.letter)
+    text.add(digits)
   }
 
-  if @stop is some(stop) { words.push(stop_code(stop)) }
-  words.join(" ")
+  text
 }
 
-fn push_word(edit words: List<Text>, letter: Str, value: Number?) {
-  if value is some(number) { words.push("{letter}{numbers.format(number)}") }
+// Returns the word for each part that the block has, in the order that they're written.
+fn Block.words(self) -> [Word?; part_count] {
+  [
+    code_word('G', @units.map(units => units_code(units))),
+    code_word('G', @coordinates.map(coordinates => coordinates_code(coordinates))),
+    code_word('G', @fixture.map(fixture => fixture_code(fixture))),
+    code_word('G', @action.map(action => action_code(action))),
+    code_word('G', @motion.map(motion => motion_code(motion))),
+    number_word('P', @p),
+    number_word('X', @x),
+    number_word('Y', @y),
+    number_word('Z', @z),
+    number_word('I', @i),
+    number_word('J', @j),
+    number_word('F', @feed),
+    number_word('S', @rpm),
+    code_word('T', @next_bit),
+    code_word('M', if @changes_bit { 6 } else { none }),
+    code_word('M', @spindle.map(spindle => spindle_code(spindle))),
+    code_word('M', @extractor_on.map(is_on => extractor_code(is_on))),
+    code_word('M', @stop.map(stop => stop_code(stop))),
+  ]
 }
 
-table units_code(units: Units) -> Str {
-  :inches      => "G20"
-  :millimetres => "G21"
+fn number_word(letter: Capital, number: Number?) -> Word? { Word { letter, number: try number } }
+
+fn code_word(letter: Capital, code: Code?) -> Word? { Word { letter, number: (try code) * one } }
+
+fn fixture_code(fixture: Fixture) -> Code { 54 + fixture }
+
+table extractor_code(is_on: Bool) -> Code {
+  true  => 8
+  false => 9
 }
 
-table coordinates_code(coordinates: Coordinates) -> Str {
-  :absolute => "G90"
-  :relative => "G91"
+table units_code(units: Units) -> Code {
+  :inches      => 20
+  :millimetres => 21
 }
 
-table motion_code(motion: Motion) -> Str {
-  :rapid            => "G0"
-  :straight         => "G1"
-  :clockwise        => "G2"
-  :counterclockwise => "G3"
+table coordinates_code(coordinates: Coordinates) -> Code {
+  :absolute => 90
+  :relative => 91
 }
 
-table action_code(action: Action) -> Str {
-  :dwell            => "G4"
-  :set_origin       => "G10"
-  :set_shift        => "G52"
-  :table_move       => "G53"
-  :declare_position => "G92"
+table motion_code(motion: Motion) -> Code {
+  :rapid            => 0
+  :straight         => 1
+  :clockwise        => 2
+  :counterclockwise => 3
 }
 
-table spindle_code(spindle: Spindle) -> Str {
-  :forward  => "M3"
-  :backward => "M4"
-  :stopped  => "M5"
+table action_code(action: Action) -> Code {
+  :dwell            => 4
+  :set_origin       => 10
+  :set_shift        => 52
+  :table_move       => 53
+  :declare_position => 92
 }
 
-table stop_code(stop: Stop) -> Str {
-  :pause => "M0"
-  :end   => "M2"
+table spindle_code(spindle: Spindle) -> Code {
+  :forward  => 3
+  :backward => 4
+  :stopped  => 5
+}
+
+table stop_code(stop: Stop) -> Code {
+  :pause => 0
+  :end   => 2
 }
