@@ -1,7 +1,9 @@
 // A whole job as numbered lines, with no chunks. This is only for claims.
 import ./blocks { Block }
 import ./mistakes { Mistake }
-import ./scanner { between_words, line_end }
+import ./scanner { between_words, line_end, reads_comment, reads_in_pieces }
+
+part proofs/lines
 
 // The offset of the line's first byte, or the job's size if it has no such line.
 pub spec fn start_of(job: [u8], number: Int) -> Int {
@@ -25,4 +27,15 @@ pub spec fn block_at(job: [u8], start: Int) -> Block fails Mistake {
     :going(scanner) => scanner.block
     :refused(mistake) => fail mistake
   }
+}
+
+// The block of each line. It's none if a line has a mistake, or the last one has no LF.
+pub spec fn blocks_in(text: [u8]) -> [Block]? {
+  decreases text.size
+
+  if text.size == 0 { return [] }
+  end = line_end(text, 0)
+  if end == text.size { return none }
+  block = block_at(text, 0) catch _ { return none }
+  [block] + try blocks_in(text[end + 1..])
 }

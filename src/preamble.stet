@@ -3,6 +3,7 @@
 // Every move is a G53 in millimetres, so it doesn't depend on the offsets or modes that the stopped
 // job left behind. The job's own are restored last.
 import ./blocks { Block, Fixture, fixture_count }
+import ./lines { blocks_in, is_comment, is_one_line, joins_lines, skips_spaces }
 import ./machine { Machine, Settings }
 import ./numbers { Amount, Length, one }
 import ./safety { Goal, Progress }
@@ -15,6 +16,8 @@ const spin_up_seconds: Amount = 5 * one
 pub data Step { block: Block, comment: Text }
 
 pub fn steps(target: Machine, clearance: Length) -> List<Step> {
+  claim every each_step in result { is_comment(each_step.comment) }
+
   var all = approach(target, clearance)
   all.append(restore(target.settings))
   all
@@ -95,10 +98,32 @@ fn step(take comment: Text, block: Block) -> Step { Step { block, comment } }
 
 // Writes the steps as lines of a job.
 pub fn text(target: Machine, clearance: Length) -> Text {
-  var lines = ""
-  for each_step in steps(target, clearance) {
-    lines.add("{each_step.block.text().pad_end(31)} ({each_step.comment})\n")
+  // The scanner reads the lines back as exactly the steps' blocks.
+  claim blocks_in(result) == blocks_of(steps(target, clearance))
+
+  all = steps(target, clearance)
+  var written = ""
+  for at, each_step in all {
+    invariant blocks_in(written) == blocks_of(all[..at])
+
+    line = each_step.line()
+    proof joins_lines(written, line)
+    written.add(line)
   }
 
-  lines
+  written
+}
+
+fn Step.line(self) -> Text {
+  claim if is_comment(@comment) { blocks_in(result) == [@block] }
+
+  words = @block.text()
+  spec spaces = max(31 - words.char_count(), 0) + 1
+  prove words.pad_end(31).bytes + [' '] == words.bytes + repeated_byte(' ', spaces)
+  proof skips_spaces(words, @block, spaces)
+  proof if is_comment(@comment) {
+    is_one_line(words.bytes + repeated_byte(' ', spaces), @block, @comment)
+  }
+
+  "{words.pad_end(31)} ({@comment})\n"
 }

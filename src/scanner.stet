@@ -1,6 +1,7 @@
 // Turns a job's bytes into blocks. It keeps none of the bytes, so a line or a comment can be of any
 // length, and the input can be cut into chunks anywhere.
 import ./blocks { Block }
+import ./lines { is_comment }
 import ./mistakes { Mistake }
 import ./numbers { Amount, Number, one }
 import ./quick_number { window_size }

@@ -148,3 +148,22 @@ proof fn reads_word_in(block: Block, chunk: [u8], at: Int, next: Int, end: Int, 
   reads_word(block, chunk[at], text, number, chunk[next..stop])
   prove chunk[at..stop] == [chunk[at]] + text + chunk[next..stop]
 }
+
+pub proof fn reads_comment(block: Block, comment: [u8]) {
+  require is_comment(comment)
+  claim between_words(block).after(['('] + comment + [')']) == between_words(block)
+
+  inside = Reading.going(Scanner { block, place: :in_parentheses })
+  prove (['('] + comment + [')'])[1..] == comment + [')']
+  reads_in_pieces(inside, comment, [')'])
+  stays_in_comment(block, comment)
+}
+
+proof fn stays_in_comment(block: Block, comment: [u8]) {
+  require is_comment(comment)
+
+  spec inside = Reading.going(Scanner { block, place: :in_parentheses })
+  claim inside.after(comment) == inside
+
+  if comment.size > 0 { stays_in_comment(block, comment[1..]) }
+}
