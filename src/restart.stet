@@ -1,9 +1,22 @@
 // Decides where a surveyed job restarts, and at what height the tool travels there.
 import ./entries { Back, Entry, Tracker }
+import ./blocks { Block }
+import ./lines { blocks_in, is_comment, is_one_line, joins_lines }
 import ./numbers { Length, format }
 import ./preamble
+import ./safety { Goal }
 
-pub data Restart { entry: Entry, clearance: Length }
+pub type Restart {
+  pub readonly entry: Entry,
+  pub readonly clearance: Length,
+  pub readonly surface: Length,
+}
+  claim @clearance > @surface and @entry.machine.position.z >= @surface
+  claim @entry.machine.settings.can_move()
+
+pub spec fn Restart.goal(self) -> Goal {
+  Goal { target: @entry.machine, clearance: @clearance, surface: @surface }
+}
 
 pub table Refusal | message: LogLine {
   no_entry        | "the tool hasn't entered the wood by that line (is --surface right?)"
@@ -18,9 +31,9 @@ pub fn plan(tracker: Tracker, back: Back, chosen_clearance: Length?) -> Restart 
       and tracker.entry(back) is not none
       and (chosen_clearance else tracker.highest) > tracker.surface)
   claim if succeeds { result.clearance == (chosen_clearance else tracker.highest) }
-  claim if succeeds { tracker.entry(back) == result.entry }
-
-  claim if succeeds { result.entry.machine.settings.can_move() }
+  claim if succeeds {
+    tracker.entry(back) == result.entry and result.surface == tracker.surface
+  }
 
   // The tool travels above the wood, and stops before it's in the wood.
   claim if succeeds {
@@ -31,7 +44,7 @@ pub fn plan(tracker: Tracker, back: Back, chosen_clearance: Length?) -> Restart 
   entry = tracker.entry(back) else fail :too_far_back
   clearance = chosen_clearance else tracker.highest
   if clearance <= tracker.surface { fail :no_clearance }
-  Restart { entry, clearance }
+  Restart { entry, clearance, surface: tracker.surface }
 }
 
 // Returns a line for each entry that a restart could use, with the latest first.
@@ -50,7 +63,25 @@ pub fn list_choices(tracker: Tracker) -> Text fails Refusal {
 
 // Returns all that goes before the rest of the job.
 pub fn Restart.opening(self) -> Text {
+  // This very text takes any stopped machine safely to the entry.
+  claim @goal().is_met_by(result)
+
   line = @entry.line.number
+  heading = comment_line("Restart from line {line}")
   steps = preamble.text(@entry.machine, @clearance)
-  "(Restart from line {line})\n{steps}(The job goes on from its line {line})\n"
+  handover = comment_line("The job goes on from its line {line}")
+  proof {
+    joins_lines(heading, steps)
+    joins_lines(heading.bytes + steps.bytes, handover)
+    preamble.is_safe_between_comments(@goal())
+  }
+
+  "{heading}{steps}{handover}"
+}
+
+fn comment_line(comment: Str) -> Text {
+  claim if is_comment(comment) { blocks_in(result) == [Block {}] }
+
+  proof if is_comment(comment) { is_one_line([], Block {}, comment) }
+  "({comment})\n"
 }

@@ -1,6 +1,7 @@
 // What it means for some lines to take a stopped machine safely to an entry point. This is only for
 // claims. It names the harms, and doesn't say which lines a preamble should have.
 import ./blocks { Block }
+import ./lines { blocks_in }
 import ./machine { Machine }
 import ./mistakes { Mistake }
 import ./numbers { Length, one }
@@ -65,10 +66,16 @@ pub spec fn Goal.allows(self, before: Progress, block: Block, after: Progress) -
 }
 
 // The machine accepts every line, each is allowed, and they leave it exactly as the target is.
-pub spec fn Goal.is_reached(self, from: Progress, lines: [Block]) -> Bool {
-  decreases lines.size
+pub spec fn Goal.is_reached(self, from: Progress, all: [Block]) -> Bool {
+  decreases all.size
 
-  block = lines.first() else return from.machine == @target and from.is_ready_to_cut(@target)
+  block = all.first() else return from.machine == @target and from.is_ready_to_cut(@target)
   next = from.after(block) catch _ { return false }
-  @allows(from, block, next) and @is_reached(next, lines[1..])
+  @allows(from, block, next) and @is_reached(next, all[1..])
+}
+
+// The text is safe and exact, whatever state the machine was stopped in.
+pub spec fn Goal.is_met_by(self, text: [u8]) -> Bool {
+  blocks_in(text) is some(all)
+    and every stopped: Machine { @is_reached(Progress { machine: stopped }, all) }
 }

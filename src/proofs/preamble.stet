@@ -67,3 +67,35 @@ pub proof fn is_safe_and_exact(stopped: Machine, goal: Goal) {
 }
 
 pub spec fn blocks_of(all: [Step]) -> [Block] { all.map(each_step => each_step.block) }
+
+// A line that's only a comment does nothing, so one can go before the steps and one after them.
+pub proof fn is_safe_between_comments(goal: Goal) {
+  require goal.target.settings.can_move() and goal.target.position.z >= goal.surface
+
+  spec all = blocks_of(steps(goal.target, goal.clearance))
+  claim every stopped: Machine {
+    goal.is_reached(Progress { machine: stopped }, [Block {}] + all + [Block {}])
+  } by {
+    is_safe_and_exact(stopped, goal)
+    ends_with_comment(goal, Progress { machine: stopped }, all)
+    comment_does_nothing(goal, Progress { machine: stopped })
+    prove ([Block {}] + all + [Block {}])[1..] == all + [Block {}]
+  }
+}
+
+proof fn comment_does_nothing(goal: Goal, progress: Progress) {
+  claim progress.after(Block {}) == progress and goal.allows(progress, Block {}, progress)
+}
+
+proof fn ends_with_comment(goal: Goal, progress: Progress, all: [Block]) {
+  require goal.is_reached(progress, all)
+  decreases all.size
+  claim goal.is_reached(progress, all + [Block {}])
+
+  if all.size == 0 {
+    comment_does_nothing(goal, progress)
+  } else {
+    ends_with_comment(goal, progress.after(all[0]), all[1..])
+    prove (all + [Block {}])[1..] == all[1..] + [Block {}]
+  }
+}
