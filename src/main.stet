@@ -6,6 +6,7 @@ import io
 import ./entries { Back, LineNumber, Tracker }
 import ./numbers { Length }
 import ./restart { Refusal }
+import ./rules { Request }
 import ./survey { BadJob, Survey, plain_survey }
 
 must only panic explicitly
@@ -65,16 +66,49 @@ fn scan(job: io.File, options: Options) -> Tracker {
   so_far.finish()
 }
 
+// A restart is its opening, followed by the job's bytes from this offset on.
+data Program { opening: Text, rest_offset: Size }
+
+spec fn Options.request(self) -> Request {
+  Request {
+    line: @line,
+    back: @back,
+    surface: @surface.units,
+    clearance: if @clearance is some(height) { height.units } else { none },
+  }
+}
+
+fn prepare(job: io.File, options: Options) -> Program {
+  // If the file doesn't change meanwhile, the program keeps the rules for what it holds.
+  claim never uses files except [files.read]
+  claim every contents: List<u8> {
+    if succeeds and io.holds(job.name, contents) {
+      options.request().is_met_by(contents, result.opening, result.rest_offset)
+    }
+  }
+
+  tracker = job.fail_if_changed(() => scan(job, options))
+  planned = restart.plan(tracker, options.back, options.clearance.map(height => to_length(height)))
+  opening = planned.opening()
+  prove every contents: List<u8> {
+    if io.holds(job.name, contents) {
+      options.request().is_met_by(contents, opening, planned.entry.line.offset)
+    }
+  } by {
+    rules.is_met(options.request(), contents, tracker, planned.entry, opening)
+  }
+
+  Program { opening, rest_offset: planned.entry.line.offset }
+}
+
 // The job is read twice, since the entry point can be any distance back. A preamble from one
 // version of it mustn't be joined to the rest of another, so nothing is written if the job changes
 // during the scan, and nothing is saved if it changes before the copy ends.
 fn write_restart(job: io.File, options: Options) {
   io.save_or_print(options.out?.path(), add => job.fail_if_changed(() => {
-    tracker = job.fail_if_changed(() => scan(job, options))
-    planned =
-      restart.plan(tracker, options.back, options.clearance.map(height => to_length(height)))
-    add(planned.opening())
-    job.read_with(at: planned.entry.line.offset, chunk => add(chunk))
+    program = prepare(job, options)
+    add(program.opening)
+    job.read_with(at: program.rest_offset, chunk => add(chunk))
   }))
 }
 

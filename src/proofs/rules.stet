@@ -1,0 +1,57 @@
+// Proves that a survey's tracker holds what the rules ask for.
+part of rules
+
+spec fn is_entry_at(slot: Entry?, job: [u8], line: Int) -> Bool {
+  slot is some(entry)
+    and entry.line.number == line
+    and entry.line.offset == start_of(job, line)
+    and entry_machine(job, line) returns machine
+    and entry.machine == machine
+}
+
+spec fn has_tracked(tracker: Tracker, job: [u8], count: Int) -> Bool {
+  found = entry_lines(job, count, tracker.surface)
+  after_lines(job, count) returns machine
+    and tracker.machine == machine
+    and highest_by(job, count) returns highest
+    and tracker.highest == highest
+    and every back in 0..entries.remembered {
+      if back < found.size {
+        is_entry_at(tracker.entry(back), job, found[back])
+      } else {
+        tracker.entry(back) is none
+      }
+    }
+}
+
+proof fn tracks_lines(job: [u8], count: Int, requested: LineNumber, surface: Length) {
+  require job.size <= Size.max_items() and 0 <= count <= requested
+  decreases count
+  claim if first_lines(job, count, requested, surface) returns tracker {
+    tracker.surface == surface and has_tracked(tracker, job, count)
+  }
+
+  if count > 0 { tracks_lines(job, count - 1, requested, surface) }
+}
+
+proof fn runs_again(job: [u8], line: Int, surface: Length) {
+  require line >= 1 and enters_wood(job, line, surface)
+  claim after_line(entry_machine(job, line), job, line) == after_lines(job, line)
+}
+
+// Any safe opening for the tracker's entry meets the request.
+pub proof fn is_met(request: Request, job: [u8], tracker: Tracker, entry: Entry, opening: [u8]) {
+  require job.size <= Size.max_items()
+  require plain_survey(job, request.line, request.surface) returns found and found == tracker
+
+  spec clearance = request.clearance else tracker.highest
+
+  require tracker.entry(request.back) == entry and clearance > tracker.surface
+  require Goal { target: entry.machine, clearance, surface: tracker.surface }.is_met_by(opening)
+
+  claim request.is_met_by(job, opening, entry.line.offset)
+
+  tracks_lines(job, request.line, request.line, request.surface)
+  prove entry_lines(job, request.line, request.surface).get(request.back) == entry.line.number
+  runs_again(job, entry.line.number, request.surface)
+}
