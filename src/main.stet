@@ -11,6 +11,19 @@ import ./survey { BadJob, Survey, plain_survey }
 
 must only panic explicitly
 
+// The only file that's written is --out, and only once it's known not to be the job.
+claim never uses files except [files.read, io.save_or_print]
+
+claim before io.save_or_print(out, _) {
+  if out is some(saved) {
+    any io.is_same_file(first, second) returned is_same {
+      not is_same
+        and first.display() == saved.display()
+        and any io.open(opened) returned _ { opened.display() == second.display() }
+    }
+  }
+}
+
 type Height = Decimal(6) where -1_000_000_000 < it < 1_000_000_000
 
 // Writes a program that picks up a router job from where its bit broke.
