@@ -164,7 +164,7 @@ test "a job that's edited during a run isn't mixed with its old self" with scena
 
 // Works out from the model what a restart for this line has to do, and checks the real one on a
 // router that another job has left in any state.
-fn check_restart(job: [Str], requested: Int, surface_mm: Int, take stopped: Router) {
+fn check_restart(job: [Text], requested: Int, surface_mm: Int, take stopped: Router) {
   surface = surface_mm * millimetre
   var original = Router(), highest = 0
   var entry: Int? = none
@@ -181,11 +181,11 @@ fn check_restart(job: [Str], requested: Int, surface_mm: Int, take stopped: Rout
   }
 
   rest = job[entry else panic("there's an entry")..]
-  written = result.stdout.lines()
-  expect result.exit_code == 0 and written.last_items(rest.size) == rest
+  copied = rest.join("\n") + "\n"
+  expect result.exit_code == 0 and result.stdout.ends_with("\n" + copied)
 
   var router = stopped
-  approach = router.run(written[..written.size - rest.size])
+  approach = router.run(result.stdout.trim_suffix(copied).lines().map(line => "{line}"))
   for move in approach {
     expect move.to[2] >= surface and move.motion is "G0" | "G1"
     if move.from[..2] != move.to[..2] { expect move.from[2] == highest and move.to[2] == highest }
@@ -200,12 +200,11 @@ fn check_restart(job: [Str], requested: Int, surface_mm: Int, take stopped: Rout
 type SampleSurface = Int where -1 <= it <= 1
 
 fn check_every_line(seed: u64, surface_mm: SampleSurface) {
-  job = sample_jobs.lines(seed, 40).join("\n") + "\n"
-  other_job = sample_jobs.lines(~seed, 20).join("\n")
+  job = sample_jobs.lines(seed, 40)
   var stopped = Router()
-  _ = stopped.run(other_job.lines())
-  write_file("job", job)
-  for requested in 1..=40 { check_restart(job.lines(), requested, surface_mm, stopped) }
+  _ = stopped.run(sample_jobs.lines(~seed, 20))
+  write_file("job", job.join("\n") + "\n")
+  for requested in 1..=40 { check_restart(job, requested, surface_mm, stopped) }
 }
 
 test "a restart from any line makes the same moves as the original" (

@@ -1,5 +1,5 @@
 // A slow, plain router, written from the language's description. It shares no code with the
-// program. It only runs valid jobs whose words are in upper case and have spaces between them.
+// program. It only runs valid jobs.
 
 // Lengths are in ten-millionths of a millimetre, in the order X, Y, Z.
 pub const millimetre = 10_000_000
@@ -37,6 +37,30 @@ pub fn Router.new() -> Router { Router {} }
 
 type Written = Decimal(6)
 
+const signs = ascii_set("+-")
+
+// Returns the line's words in one spelling, so that `g01 x+.50` gives G1 and X0.5.
+fn words_of(line: Str) -> List<Text> {
+  var spaced = "", in_comment = false
+  for character in line.upper_ascii().chars {
+    match character {
+      ')' => in_comment = false
+      _ if in_comment => {}
+      '(' => in_comment = true
+      ';' => break
+      'A'..='Z' => spaced.add(" {character}")
+      else => spaced.push_char(character)
+    }
+  }
+
+  spaced.words().map(word => {
+    sign = if word.contains("-") { "-" } else { "" }
+    (whole, fraction) = word[1..].trim_chars(signs).cut('.')
+    units = "0{whole}".to_int() else panic("the model only runs valid jobs")
+    "{word[..1]}{sign}{units}.{fraction else ""}0".without_trailing_zeros()
+  })
+}
+
 // Returns the number of the word that has this letter, in millionths.
 fn value(words: [Text], letter: Str) -> Int? {
   word = try words.first_where(each_word => each_word.starts_with(letter))
@@ -73,7 +97,7 @@ fn Router.take_settings(edit self, words: [Text]) {
 }
 
 pub fn Router.run_line(edit self, line: Str) -> Move? {
-  words: List<Text> = line.cut('(').0.words().map(word => "{word}")
+  words = words_of(line)
   @take_settings(words)
 
   from = @position
@@ -114,7 +138,7 @@ pub fn Router.run_line(edit self, line: Str) -> Move? {
   }
 }
 
-pub fn Router.run(edit self, lines: [Str]) -> List<Move> {
+pub fn Router.run(edit self, lines: [Text]) -> List<Move> {
   var moves = List<Move>()
   for line in lines {
     if @run_line(line) is some(move) { moves.push(move) }

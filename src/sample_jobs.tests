@@ -1,13 +1,39 @@
-// Makes valid jobs in which settings change often, and the tool keeps crossing the surface.
+// Makes valid jobs in which settings change often, and the tool keeps crossing the surface. Their
+// lines are spelled in all the ways that the language allows.
 import random
 
 const lengths: List<Text> = ["0", "1", "-1", "2", "-2", "0.5", "-0.125", "0.00001", "-3.14159"]
+const odd_lengths: List<Text> = ["+1.5", ".25", "-.75", "2.", "-001.50000000", "-0"]
+
+// Some of these would change the job if they were read as words.
+const comments: List<Text> = ["()", "(G20 Z-9)", "(a; b)", "((é)"]
+const last_comments: List<Text> = [";", "; G91 M2", ";(", ";) Z-9"]
 
 fn pick(edit rng: random.Rng, choices: [Text]) -> Text { choices[rng.below(choices.size)] }
 
 // Adds one of the choices, in one case out of `odds`.
 fn maybe(edit rng: random.Rng, odds: Int, choices: [Text], edit words: List<Text>) {
   if rng.below(odds) == 0 { words.push(pick(edit rng, choices)) }
+}
+
+// Joins the words in any order. A line that ends with a CR gets CR LF in the job.
+fn spell(edit rng: random.Rng, take words: List<Text>) -> Text {
+  maybe(edit rng, 8, ["N10", "N0020"], edit words)
+  maybe(edit rng, 5, comments, edit words)
+  rng.shuffle(edit words)
+  maybe(edit rng, 5, last_comments, edit words)
+
+  var line = ""
+  for word in words {
+    if not line.is_empty() { line.add(pick(edit rng, [" ", " ", " ", "", "\t", "  "])) }
+    match rng.below(8) {
+      0 => line.add(word.lower_ascii())
+      1 if word[0] is 'G' | 'M' | 'T' => line.add("{word[..1]}0{word[1..]}")
+      else => line.add(word)
+    }
+  }
+
+  if rng.below(4) == 0 { line + "\r" } else { line }
 }
 
 pub fn lines(seed: u64, count: Int) -> List<Text> {
@@ -38,8 +64,15 @@ pub fn lines(seed: u64, count: Int) -> List<Text> {
       words.push(motion)
     }
 
+    if rng.below(15) == 0 {
+      words.extend(["G4", pick(edit rng, ["P0", "P2", "P0.5"])])
+      job.push(spell(edit rng, words))
+      continue
+    }
+
     for letter in ["X", "Y", "Z"] {
-      if rng.below(2) == 0 { words.push("{letter}{pick(edit rng, lengths)}") }
+      length = if rng.below(5) == 0 { pick(edit rng, odd_lengths) } else { pick(edit rng, lengths) }
+      if rng.below(2) == 0 { words.push("{letter}{length}") }
     }
 
     match rng.below(10) {
@@ -51,8 +84,7 @@ pub fn lines(seed: u64, count: Int) -> List<Text> {
       }
     }
 
-    rng.shuffle(edit words)
-    job.push(words.join(" "))
+    job.push(spell(edit rng, words))
   }
 
   job
