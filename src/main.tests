@@ -1,8 +1,9 @@
 // These tests run the real main on a simulated machine.
+import random
 import sim
 import tasks
 import server/scenarios { CommandResult, check_all_or_nothing, read_file, run_command, write_file }
-import ./model { Router, millimetre }
+import ./model { Move, Router, millimetre }
 import ./sample_jobs
 
 const panel = """
@@ -162,49 +163,80 @@ test "a job that's edited during a run isn't mixed with its old self" with scena
   })
 }
 
+// What's asked of the command. The heights are in whole millimetres.
+data Asked { line: Int, surface: Int, clearance: Int? = none, back: Int = 0 }
+
+fn Asked.arguments(self) -> Text {
+  var arguments = "job {@line} --surface {@surface}"
+  if @clearance is some(height) { arguments.add(" --clearance {height}") }
+  if @back > 0 { arguments.add(" --back {@back}") }
+  arguments
+}
+
 // Works out from the model what a restart for this line has to do, and checks the real one on a
 // router that another job has left in any state.
-fn check_restart(job: [Text], requested: Int, surface_mm: Int, take stopped: Router) {
-  surface = surface_mm * millimetre
-  var original = Router(), highest = 0
-  var entry: Int? = none
-  for index, line in job[..requested] {
+fn check_restart(job: [Text], asked: Asked, take stopped: Router) {
+  surface = asked.surface * millimetre
+  var original = Router(), highest = 0, entries = List<(Int, Move)>()
+  for index, line in job[..asked.line] {
     move = original.run_line(line) else continue
     highest = max(highest, move.to[2])
-    if move.from[2] >= surface and move.to[2] < surface { entry = index }
+    if move.from[2] >= surface and move.to[2] < surface { entries.insert(0, (index, move)) }
   }
 
-  result = run_command("job {requested} --surface {surface_mm}")
-  if entry is none or highest <= surface {
-    expect result.exit_code == 1 and result.stdout == ""
+  result = run_command(asked.arguments())
+  clearance = if asked.clearance is some(height) { height * millimetre } else { highest }
+  refusal: Refusal? = if entries.is_empty() {
+    :no_entry
+  } else if asked.back >= entries.size {
+    :too_far_back
+  } else if clearance <= surface {
+    :no_clearance
+  } else {
+    none
+  }
+
+  if refusal is some(reason) {
+    expect result == refused(1, "{reason.message}")
     return
   }
 
-  rest = job[entry else panic("there's an entry")..]
+  (entry, plunge) = entries[asked.back]
+  rest = job[entry..]
   copied = rest.join("\n") + "\n"
   expect result.exit_code == 0 and result.stdout.ends_with("\n" + copied)
+  expect result.stdout.starts_with("(Restart from line {entry + 1})\n")
 
   var router = stopped
+  height = max(clearance, plunge.from[2])
   approach = router.run(result.stdout.trim_suffix(copied).lines().map(line => "{line}"))
+  expect approach[0].to[2] == height
   for move in approach {
     expect move.to[2] >= surface and move.motion is "G0" | "G1"
-    if move.from[..2] != move.to[..2] { expect move.from[2] == highest and move.to[2] == highest }
+    if move.from[..2] != move.to[..2] { expect move.from[2] == height and move.to[2] == height }
   }
 
   var uninterrupted = Router()
-  _ = uninterrupted.run(job[..job.size - rest.size])
+  _ = uninterrupted.run(job[..entry])
   expect router.run(rest) == uninterrupted.run(rest)
   expect router == uninterrupted
 }
 
 type SampleSurface = Int where -1 <= it <= 1
 
-fn check_every_line(seed: u64, surface_mm: SampleSurface) {
+fn check_every_line(seed: u64, surface: SampleSurface) {
   job = sample_jobs.lines(seed, 40)
-  var stopped = Router()
+  var stopped = Router(), rng = random.new(seed)
   _ = stopped.run(sample_jobs.lines(~seed, 20))
   write_file("job", job.join("\n") + "\n")
-  for requested in 1..=40 { check_restart(job, requested, surface_mm, stopped) }
+  for line in 1..=40 {
+    check_restart(job, Asked { line, surface }, stopped)
+
+    // These are below, at and above the surface, and below and above the start of an entry.
+    clearances: List<Int?> = [none, -1, 0, 1, 2, 30, 500]
+    clearance = clearances[rng.below(clearances.size)]
+    check_restart(job, Asked { line, surface, clearance, back: rng.below(3) }, stopped)
+  }
 }
 
 test "a restart from any line makes the same moves as the original" (
@@ -217,6 +249,17 @@ test "a restart from any line makes the same moves as the original" (
 // A quick run gives the test above only a few jobs.
 test "a restart from any line of thirty fixed jobs does too" with scenarios {
   with_tool(() => for seed in 0..30 { check_every_line(u64(seed), seed % 3 - 1) })
+}
+
+test "any of the last 16 entries of a long job can be chosen" with scenarios {
+  with_tool(() => {
+    job = sample_jobs.lines(7, 600)
+    write_file("job", job.join("\n") + "\n")
+    expect run_command("job 600 --list").stdout.lines().size == 16
+    for back in 0..16 {
+      check_restart(job, Asked { line: 600, surface: 0, back }, Router())
+    }
+  })
 }
 
 test "a restart can itself be restarted" with scenarios {
