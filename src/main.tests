@@ -3,6 +3,7 @@ import random
 import sim
 import tasks
 import server/scenarios { CommandResult, check_all_or_nothing, read_file, run_command, write_file }
+import ./mistakes { Mistake }
 import ./model { Move, Router, millimetre }
 import ./sample_jobs
 
@@ -260,6 +261,62 @@ test "any of the last 16 entries of a long job can be chosen" with scenarios {
       check_restart(job, Asked { line: 600, surface: 0, back }, Router())
     }
   })
+}
+
+// The mistake follows the job's first `at` lines.
+fn check_mistake(seed: u64, at: Int, mistake: Mistake) {
+  job = sample_jobs.lines(seed, 40)
+  first = job[..at].join("\n") + "\n"
+  later = job[at..].join("\n") + "\n"
+  planted = sample_jobs.lines_with(mistake)
+  write_file("good", first + later)
+  write_file("bad", "{first}{planted}\n{later}")
+
+  bad_line = at + planted.count("\n") + 1
+  for line in [bad_line, bad_line + 1, 99] {
+    expect run_command("bad {line}") == refused(1, "line {bad_line}: {mistake.message}")
+  }
+
+  // Past the requested line, it's only copied.
+  var expected = run_command("good {at}")
+  if expected.exit_code == 0 {
+    expected.stdout = "{expected.stdout.trim_suffix(later)}{planted}\n{later}"
+  }
+
+  expect run_command("bad {at}") == expected
+}
+
+type SampleLine = Int where 1 <= it < 40
+
+test "a mistake in any job stops a restart from its line or a later one" (
+  seed: u64,
+  at: SampleLine,
+  mistake: Mistake,
+) with scenarios {
+  with_tool(() => check_mistake(seed, at, mistake))
+}
+
+test "each kind of mistake does, in a fixed job" with scenarios {
+  with_tool(() => for mistake in Mistake.all { check_mistake(u64(Int(mistake)), 30, mistake) })
+}
+
+// The ending is on a line of its own, or on one that enters the wood.
+fn check_ending(seed: u64, at: SampleLine) {
+  for ending in ["M2", "m30 (done)\r", "G21 G53 G0 Z-1 M02"] {
+    var job = sample_jobs.lines(seed, 40)
+    job.insert(at, "G21 G53 G0 Z9")
+    job.insert(at + 1, ending)
+    write_file("job", job.join("\n") + "\n")
+    for line in [at, at + 1, at + 2] { check_restart(job, Asked { line, surface: 0 }, Router()) }
+    for line in [at + 3, 99] {
+      expect run_command("job {line}") == refused(1, "the job ends at line {at + 2}")
+    }
+  }
+}
+
+test "any job can be restarted up to its ending, and not past it" (seed: u64, at: SampleLine)
+    with scenarios {
+  with_tool(() => check_ending(seed, at))
 }
 
 test "a restart can itself be restarted" with scenarios {

@@ -1,6 +1,7 @@
 // Makes valid jobs in which settings change often, and the tool keeps crossing the surface. Their
 // lines are spelled in all the ways that the language allows.
 import random
+import ./mistakes { Mistake }
 
 const lengths: List<Text> = ["0", "1", "-1", "2", "-2", "0.5", "-0.125", "0.00001", "-3.14159"]
 const odd_lengths: List<Text> = ["+1.5", ".25", "-.75", "2.", "-001.50000000", "-0"]
@@ -88,4 +89,25 @@ pub fn lines(seed: u64, count: Int) -> List<Text> {
   }
 
   job
+}
+
+// Lines to put into a job. Whatever came before them, the last one has this mistake.
+pub table lines_with(mistake: Mistake) -> Str {
+  :stray_byte      => "G0 X1,5"
+  :open_comment    => "G0 X1 (oops\r"
+  :no_number       => "G0 X- Y1"
+  :too_many_digits => "G0 X0.1234567"
+  :unknown_letter  => "G0 X1 a90"
+  :unknown_code    => "G0 X1 G43"
+  :repeated        => "G0 Z1 z-1"
+  :negative        => "G1 Z-1 F-5"
+  :bad_bit         => "T1000 M6"
+  :bad_fixture     => "G10 P7 X1"
+  :bad_dwell       => "G4 P1 Z-1"
+  :stray_p         => "G0 X1 P1"
+  :stray_centre    => "G1 X1 I1 F5"
+  :no_centre       => "G2 X1 F5"
+  :no_feed         => "G1 Z-1 F0"
+  :bad_inches      => "G20 G0 X0.000001"
+  :too_far         => "G21 G53 G0 X999999999\nG91 X1"
 }
