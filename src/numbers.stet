@@ -56,11 +56,11 @@ pub fn format(number: Number) -> Text {
     invariant 1 <= digits.size <= 6 and are_digits(digits)
     invariant value_of_digits(digits, 10) * place_value(digits.size) == fraction
 
-    proof drops_zero(number, digits)
     _ = text.pop()
     spec digits = digits[..digits.size - 1]
   }
 
+  // The digits that are left are worth what the six were.
   proof spelled_with(number, digits)
   text
 }

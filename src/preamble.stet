@@ -104,6 +104,7 @@ pub fn text(target: Machine, clearance: Length) -> Text {
   all = steps(target, clearance)
   var written = ""
   for at, each_step in all {
+    // Each line so far reads back as its step.
     invariant blocks_in(written) == blocks_of(all[..at])
 
     line = each_step.line()
@@ -119,7 +120,6 @@ fn Step.line(self) -> Text {
 
   words = @block.text()
   spec spaces = max(31 - words.char_count(), 0) + 1
-  prove words.pad_end(31).bytes + [' '] == words.bytes + repeated_byte(' ', spaces)
   proof skips_spaces(words, @block, spaces)
   proof if is_comment(@comment) {
     is_one_line(words.bytes + repeated_byte(' ', spaces), @block, @comment)

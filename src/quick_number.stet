@@ -80,9 +80,7 @@ inline fn count_digits(values: u64) -> DigitCount {
 
 // Joins eight digits into pairs, then fours, and then one number.
 inline fn to_decimal(digits: u64) -> Int {
-  claim if has_digits(digits, 8) { result == leading_value(digits, 8) } by {
-    unfold leading_value(digits, 8) 9
-  }
+  claim if has_digits(digits, 8) { result == leading_value(digits, 8) }
 
   pairs = (digits *% 10 +% (digits >> 8)) & 0x00FF_00FF_00FF_00FF
   fours = (pairs *% 100 +% (pairs >> 16)) & 0x0000_FFFF_0000_FFFF

@@ -71,6 +71,7 @@ pub fn Restart.opening(self) -> Text {
   steps = preamble.text(@entry.machine, @clearance)
   handover = comment_line("The job goes on from its line {line}")
   proof {
+    // The text is a comment, then the steps, and then another comment.
     joins_lines(heading, steps)
     joins_lines(heading.bytes + steps.bytes, handover)
     preamble.is_safe_between_comments(@goal())

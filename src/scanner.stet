@@ -98,11 +98,9 @@ pub fn Scanner.read_line(edit self, chunk: [u8], from: Size) -> Size? fails Mist
 
   var at = from
   while at < chunk.size {
-    invariant from <= at <= end
     invariant plain == @reading().after(chunk[at..stop])
 
     if @place == :between_words { at = @read_common_words(chunk, at) }
-    prove chunk[at..stop][1..] == chunk[at + 1..stop]
     prove plain == @reading().after_byte(chunk[at]).after(chunk[at + 1..stop])
     if chunk[at] == '\n' {
       @end_line()
@@ -132,11 +130,9 @@ inline fn Scanner.read_common_words(edit self, chunk: [u8], from: Size) -> Size 
 
   var at = from
   while at + 2 + window_size < chunk.size and chunk[at] is 'A'..='Z' {
-    invariant from <= at < stop and @place == :between_words
     invariant plain == between_words(@block).after(chunk[at..stop])
 
     (number, size) = quick_number.read(chunk[at + 1..at + 1 + window_size]) else break
-    prove chunk[at + 1..at + 1 + window_size][..size] == chunk[at + 1..at + 1 + size]
     proof reads_word_in(@block, chunk, at, at + 1 + size, end, number)
     @block.add(chunk[at], number)
     at += 1 + size

@@ -93,8 +93,6 @@ pub fn Survey.read(edit self, chunk: [u8]) fails BadJob {
 
   var at: Size = 0
   while not @is_done() {
-    invariant @requested == old @requested and @tracker.surface == old @tracker.surface
-    invariant @bytes_read == old @bytes_read
     invariant every job: List<u8> {
       if (old self).has_read(job) and appears_at(job, chunk, @bytes_read) {
         @is_at(job, @bytes_read + at)
@@ -134,8 +132,6 @@ pub fn Survey.finish(edit self) -> Tracker fails BadJob {
 
   prove every job: List<u8> {
     if @line.number < @requested { @stops_with_line(job, @line.number + 1) }
-  } by {
-    stops(self, job, @line.number + 1)
   }
 
   if not @is_done() and @bytes_read > @line.offset {

@@ -32,8 +32,6 @@ proof fn adds_next_part(block: Block, at: Int) {
       == between_words(block.first_parts(at + 1))
   } else {
     block.first_parts(at) == block.first_parts(at + 1)
-  } by {
-    cases at
   }
 }
 

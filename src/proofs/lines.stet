@@ -8,13 +8,7 @@ pub proof fn joins_lines(first: [u8], second: [u8]) {
   }
 
   end = line_end(first, 0)
-  if end < first.size {
-    both = first + second
-    prove both[end] == '\n'
-    prove line_end(both, 0) == end
-    prove both[..end] == first[..end] and both[end + 1..] == first[end + 1..] + second
-    joins_lines(first[end + 1..], second)
-  }
+  if end < first.size { joins_lines(first[end + 1..], second) }
 }
 
 // A comment after a block's words leaves the block as it is.
@@ -25,12 +19,8 @@ pub proof fn is_one_line(words: [u8], block: Block, comment: [u8]) {
   spec line = words + ['('] + comment + [')', '\n']
   claim blocks_in(line) == [block]
 
-  body = words + (['('] + comment + [')'])
-  prove line == body + ['\n'] and not body.has('\n')
-  prove line_end(line, 0) == body.size and line[..body.size] == body
   reads_in_pieces(between_words(Block {}), words, ['('] + comment + [')'])
   reads_comment(block, comment)
-  prove block_at(line, 0) == block
 }
 
 pub spec fn is_comment(text: [u8]) -> Bool {
@@ -45,8 +35,5 @@ pub proof fn skips_spaces(words: [u8], block: Block, count: Int) {
   if count > 1 {
     skips_spaces(words, block, count - 1)
     reads_in_pieces(between_words(Block {}), words + repeated_byte(' ', count - 1), [' '])
-    prove words + repeated_byte(' ', count) == words + repeated_byte(' ', count - 1) + [' ']
-  } else {
-    prove repeated_byte(' ', count) == [' ']
   }
 }

@@ -35,10 +35,8 @@ proof fn step_is_safe(goal: Goal, all: [Step], done: Int, progress: Progress) {
   require 0 <= done < all.size and is_ready_for(done, progress, goal)
   claim all.size == 14
   claim progress.after(all[done].block) returns next
-      and goal.allows(progress, all[done].block, next)
-      and is_ready_for(done + 1, next, goal) by {
-    cases done
-  }
+    and goal.allows(progress, all[done].block, next)
+    and is_ready_for(done + 1, next, goal)
 }
 
 proof fn rest_is_safe(goal: Goal, all: [Step], done: Int, progress: Progress) {
@@ -79,7 +77,6 @@ pub proof fn is_safe_between_comments(goal: Goal) {
     is_safe_and_exact(stopped, goal)
     ends_with_comment(goal, Progress { machine: stopped }, all)
     comment_does_nothing(goal, Progress { machine: stopped })
-    prove ([Block {}] + all + [Block {}])[1..] == all + [Block {}]
   }
 }
 
@@ -92,10 +89,5 @@ proof fn ends_with_comment(goal: Goal, progress: Progress, all: [Block]) {
   decreases all.size
   claim goal.is_reached(progress, all + [Block {}])
 
-  if all.size == 0 {
-    comment_does_nothing(goal, progress)
-  } else {
-    ends_with_comment(goal, progress.after(all[0]), all[1..])
-    prove (all + [Block {}])[1..] == all[1..] + [Block {}]
-  }
+  if all.size > 0 { ends_with_comment(goal, progress.after(all[0]), all[1..]) }
 }

@@ -32,13 +32,7 @@ proof fn adds_whole(word: u64, count: Int) {
   claim to_decimal(word <<% (64 - 8 * count)) == leading_value(word, count)
 
   shifted = word <<% (64 - 8 * count)
-  prove every at in 0..8 {
-    byte_of(shifted, at) == if at < 8 - count { 0 } else { byte_of(word, at - (8 - count)) }
-  } by {
-    cases count
-  }
 
-  prove has_digits(shifted, 8)
   prove leading_value(shifted, 8) == leading_value(word, count) by {
     moved_digits(word, shifted, 8 - count, count, 8)
   }
@@ -56,12 +50,8 @@ proof fn adds_fraction(word: u64, places: Int) {
     cases places
   }
 
-  prove has_digits(shifted, 8)
   moved_digits(word, shifted, 2, places, 2 + places)
-  prove leading_value(shifted, 8) == leading_value(shifted, 2 + places) * place_value(places) by {
-    unfold leading_value(shifted, 8) 7
-    cases places
-  }
+  prove leading_value(shifted, 8) == leading_value(shifted, 2 + places) * place_value(places)
 }
 
 // Zeros in front of some digits don't change their value.
@@ -83,11 +73,6 @@ proof fn loads_bytes(window: [u8], at: Size) {
   }
 }
 
-proof fn is_digit_value(byte: u8) {
-  claim ((byte ^ '0') <= 9) == ('0' <= byte <= '9')
-  claim if '0' <= byte <= '9' { Int(byte ^ '0') == byte - '0' }
-}
-
 proof fn reads_digits(window: [u8], at: Size, count: Int) {
   require window.size == window_size and at + 8 <= window.size
   require 0 <= count < 8 and has_digits(digit_values(window, at), count)
@@ -97,11 +82,7 @@ proof fn reads_digits(window: [u8], at: Size, count: Int) {
   claim ('0' <= window[at + count] <= '9') == (byte_of(digit_values(window, at), count) <= 9)
 
   loads_bytes(window, at)
-  is_digit_value(window[at + count])
-  if count > 0 {
-    reads_digits(window, at, count - 1)
-    is_digit_value(window[at + count - 1])
-  }
+  if count > 0 { reads_digits(window, at, count - 1) }
 }
 
 // The digits begin at `start`, and any point is at `point`.

@@ -6,7 +6,6 @@ pub proof fn reads_in_pieces(reading: Reading, first: [u8], second: [u8]) {
 
   if first.size > 0 {
     reads_in_pieces(reading.after_byte(first[0]), first[1..], second)
-    prove (first + second)[1..] == first[1..] + second
   }
 }
 
@@ -14,9 +13,6 @@ pub proof fn reads_last_byte(reading: Reading, bytes: [u8]) {
   require bytes.size > 0
   claim reading.after(bytes)
     == reading.after(bytes[..bytes.size - 1]).after_byte(bytes[bytes.size - 1])
-
-  reads_in_pieces(reading, bytes[..bytes.size - 1], bytes[bytes.size - 1..])
-  prove bytes == bytes[..bytes.size - 1] + bytes[bytes.size - 1..]
 }
 
 proof fn reads_whole_digits(start: Scanner, digits: [u8]) {
@@ -52,12 +48,8 @@ proof fn reads_fraction_digits(start: Scanner, digits: [u8]) {
     reads_last_byte(:going(start), digits)
     reads_fraction_digits(start, digits[..digits.size - 1])
     prove fraction
-        == value_of_digits(digits[..digits.size - 1], 10) * place_value(digits.size - 1)
-          + (digits[digits.size - 1] - '0') * place_value(digits.size) by {
-      cases digits.size
-    }
-
-    prove 0 <= fraction <= one - place_value(digits.size) by { cases digits.size }
+      == value_of_digits(digits[..digits.size - 1], 10) * place_value(digits.size - 1)
+        + (digits[digits.size - 1] - '0') * place_value(digits.size)
   }
 }
 
@@ -81,7 +73,7 @@ proof fn reads_spelling(block: Block, letter: u8, number: Number, spelling: Spel
     word,
   }
 
-  prove start.after(head) == :going(signed) by { unfold start.after(head) 3 }
+  prove start.after(head) == :going(signed)
 
   prove value_of_digits(spelling.fraction, 10) * place_value(spelling.fraction.size) >= 0
   reads_whole_digits(signed, spelling.whole)
@@ -98,7 +90,6 @@ proof fn reads_spelling(block: Block, letter: u8, number: Number, spelling: Spel
     prove (['.'] + spelling.fraction)[1..] == spelling.fraction
     prove start.after(head + spelling.whole).after_byte('.') == :going(pointed)
     reads_fraction_digits(pointed, spelling.fraction)
-    prove [letter] + spelling.text() == head + spelling.whole + (['.'] + spelling.fraction)
   } else {
     prove [letter] + spelling.text() == head + spelling.whole
   }
@@ -143,10 +134,7 @@ proof fn reads_word_in(block: Block, chunk: [u8], at: Int, next: Int, end: Int, 
   claim between_words(block).after(chunk[at..stop])
     == with_word(block, chunk[at], number).after(chunk[next..stop])
 
-  spelling.has_no_line_end(text, number)
-  prove if at < end < next { text[end - at - 1] == '\n' }
   reads_word(block, chunk[at], text, number, chunk[next..stop])
-  prove chunk[at..stop] == [chunk[at]] + text + chunk[next..stop]
 }
 
 pub proof fn reads_comment(block: Block, comment: [u8]) {
@@ -154,7 +142,6 @@ pub proof fn reads_comment(block: Block, comment: [u8]) {
   claim between_words(block).after(['('] + comment + [')']) == between_words(block)
 
   inside = Reading.going(Scanner { block, place: :in_parentheses })
-  prove (['('] + comment + [')'])[1..] == comment + [')']
   reads_in_pieces(inside, comment, [')'])
   stays_in_comment(block, comment)
 }

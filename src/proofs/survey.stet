@@ -85,7 +85,6 @@ proof fn reads_on(survey: Survey, job: [u8], chunk: [u8], at: Int) {
   start = survey.line.offset
   fresh = between_words(Block {})
   job_end = line_end(job, start)
-  prove if job_end < base + end { chunk[job_end - base] == '\n' }
   prove base + end <= job_end
   prove job[start..base + end] == job[start..base + at] + chunk[at..end]
   reads_in_pieces(fresh, job[start..base + at], chunk[at..end])
@@ -93,11 +92,9 @@ proof fn reads_on(survey: Survey, job: [u8], chunk: [u8], at: Int) {
     prove job[base + end] == '\n'
     prove job_end == base + end
     reads_last_byte(survey.scanner.reading(), chunk[at..end + 1])
-    prove chunk[at..end + 1][..end - at] == chunk[at..end]
     prove plain == fresh.after(job[start..job_end]).after_byte('\n')
   } else {
     reads_in_pieces(fresh, job[start..base + end], job[base + end..job_end])
-    prove job[start..job_end] == job[start..base + end] + job[base + end..job_end]
   }
 
   prove if plain is :refused(mistake) { start < job.size and block_at(job, start) fails mistake }
