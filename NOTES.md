@@ -18,7 +18,8 @@ SPEC.md is a short brief, so these were decided without the owner.
 1. No cut is skipped, and no more is repeated than has to be: the restart is the latest entry point
    at or before the line that I asked for.
 2. The tool rises to clearance height before any sideways travel, and the preamble never takes it
-   into the wood, whatever settings the stopped job left in the machine.
+   into the wood, whatever settings the stopped job left in the machine. The bit is only changed at
+   that height, and the tool only comes down once the spindle is back up to speed.
 3. From the restart on, every move reaches exactly the same coordinates at the same speed as in the
    original, with the same bit, spindle and extractor.
 4. If the command can't be sure of a restart, it says why and writes no program.

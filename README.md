@@ -80,20 +80,43 @@ number of them. Any with five places does. A word that isn't in the table stops 
 might be a setting that lingers.
 
 ## What's proved, and what's only tested
-These are proved of the program's own picture of the machine (src/machine.stet):
+The proofs take the program's own picture of the language as given: its byte-at-a-time reader
+(src/scanner.stet), the meaning of each word (src/blocks.stet) and the machine (src/machine.stet).
+They also suppose that the job doesn't change while it's read. A restart is an *opening*, which is
+the preamble and its two comments, followed by the job from some byte on.
 
-- A line that takes the tool into the wood becomes the latest entry point, and no other line does.
-  The restart uses the entry that you ask for.
-- From any state that the machine was stopped in, the preamble's steps move sideways only at
-  clearance height or above, never take the tool into the wood, and leave the position and every
-  setting exactly as the entry has them.
-- Running the entry's line from there leaves the machine exactly as it did in the original.
+**Proved,** for any job, from the file's bytes to the opening's text. src/rules.stet and
+src/safety.stet state the rules for a restart.
 
-It's also proved that the scan allocates no memory, and that no job under 2^56 bytes makes the
-command's own code crash.
+- The scan runs each line through the requested one, once and in order, however the file is cut into
+  chunks. It refuses the job at the first mistake, or if it ends too soon, and for nothing else.
+- Reading whole words at once gives the same words and the same mistakes as reading single bytes.
+  Both read a number such as `-12.345` exactly.
+- The job goes on from the first byte of the latest entry point, or of the one that `--back` names.
+  A restart is only refused if there's no such entry, or the clearance isn't above the surface.
+- The opening's text reads back as the steps that were meant. From any state that the machine was
+  stopped in:
+  - The tool only moves sideways, or has its bit changed, at clearance height or above.
+  - No step ends in the wood, makes an arc, or stops the job.
+  - The tool only comes down below clearance height once the new bit is loaded, the spindle and the
+    extractor are restored, and the spindle has had 5 seconds. It comes down no faster than the
+    entry's own move.
+  - The position and every setting end up as the entry has them, and the entry's line then leaves
+    the machine exactly as it did in the original.
+- The only file that's written is `--out`, and only after a check that it isn't the job.
+- Scanning a chunk allocates no memory, and no job under 2^56 bytes makes the command's own code
+  crash.
 
-These are only tested: that the picture of the machine matches the table above, reading a job's text,
-stopping at the requested line, writing the steps as text, copying the rest of the job, and the
-command that joins these parts. The tests restart generated jobs from every line, and compare each
-move with the original's on a separate, plain model of the router. They also edit the job and cut the
-power while a restart is being saved.
+**Only tested:**
+
+- That the picture of the language matches the table above, including comments, lower case, what
+  counts as a mistake, and numbers such as `+1` or `.5`. The tests restart generated jobs from every
+  line, with `--clearance` and `--back` too, and compare each move with the original's on a separate,
+  plain model of the router. They also plant each kind of mistake, and endings.
+- Sending the opening to the output, and copying the rest of the job after it.
+- The command line, `--list`, the messages and the exit codes, and that a refusal writes no program.
+- That a saved restart is whole or isn't there, even if the power is cut.
+- That the whole command's memory stays small. A test scans and copies a 6 MB job under a cap of 1 MB.
+
+**Checked on every run:** that the job's size and modification time stay the same. An edit that
+changes neither isn't noticed.

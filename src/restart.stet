@@ -1,6 +1,6 @@
 // Decides where a surveyed job restarts, and at what height the tool travels there.
-import ./entries { Back, Entry, Tracker }
 import ./blocks { Block }
+import ./entries { Back, Entry, Tracker }
 import ./lines { blocks_in, is_comment, is_one_line, joins_lines }
 import ./numbers { Length, format }
 import ./preamble
@@ -11,6 +11,7 @@ pub type Restart {
   pub readonly clearance: Length,
   pub readonly surface: Length,
 }
+  // The tool travels above the wood, to an entry that starts outside it and has a feed if it cuts.
   claim @clearance > @surface and @entry.machine.position.z >= @surface
   claim @entry.machine.settings.can_move()
 

@@ -84,6 +84,8 @@ pub fn Survey.read(edit self, chunk: [u8]) fails BadJob {
 
   claim @requested == old @requested and @tracker.surface == old @tracker.surface
   claim if succeeds { @bytes_read == old @bytes_read + chunk.size }
+
+  // Given the job's next bytes, it keeps up with the plain survey, or fails as that does.
   claim every job: List<u8> {
     if (old self).has_read(job) and appears_at(job, chunk, old @bytes_read) {
       (if succeeds { @has_read(job) })
