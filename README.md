@@ -93,7 +93,7 @@ src/safety.stet state the rules for a restart.
 - Reading whole words at once gives the same words and the same mistakes as reading single bytes.
   Both read a number such as `-12.345` exactly.
 - The job goes on from the first byte of the latest entry point, or of the one that `--back` names.
-  A restart is only refused if there's no such entry, or the clearance isn't above the surface.
+  Choosing it only fails if there's no such entry, or the clearance isn't above the surface.
 - The opening's text reads back as the steps that were meant. From any state that the machine was
   stopped in:
   - The tool only moves sideways, or has its bit changed, at clearance height or above.
