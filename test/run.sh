@@ -37,6 +37,14 @@ ln -s job link
 expect_exit 2 "$PROGRAM" job 4 --out link
 expect_text err 'is the job itself'
 
+# So is a standard output that the shell has sent to it.
+cp job original
+code=0
+"$PROGRAM" job 4 >> job 2> err || code=$?
+cmp job original
+[ "$code" = 2 ]
+expect_text err 'standard output is the job itself'
+
 # A pipe can't be read twice.
 mkfifo pipe
 expect_exit 2 "$PROGRAM" pipe 4
