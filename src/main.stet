@@ -11,16 +11,19 @@ import ./survey { BadJob, Survey, plain_survey }
 
 must only panic explicitly
 
-// The only file that's written is --out, and only once it's known not to be the job.
-claim never uses files except [files.read, io.save_or_print]
+const standard_output: Path = "/dev/stdout"
 
-claim before io.save_or_print(out, _) {
-  if out is some(saved) {
-    any io.is_same_file(first, second) returned is_same {
-      not is_same
-        and first.display() == saved.display()
-        and any io.open(opened) returned _ { opened.display() == second.display() }
-    }
+// A restart or a list only goes to a place that's known not to be the job.
+claim never uses files except [files.read, io.save_or_print]
+claim never uses Stdout except [io.save_or_print, io.write_stdout, cli.read, cli.report]
+claim before io.save_or_print(out, _) { is_known_not_to_be_job(out else standard_output) }
+claim before io.write_stdout(_) { is_known_not_to_be_job(standard_output) }
+
+spec fn is_known_not_to_be_job(place: Path) -> Bool {
+  any io.is_same_file(first, second) returned is_same {
+    not is_same
+      and first.display() == place.display()
+      and any io.open(opened) returned _ { opened.display() == second.display() }
   }
 }
 

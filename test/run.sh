@@ -45,6 +45,15 @@ cmp job original
 [ "$code" = 2 ]
 expect_text err 'standard output is the job itself'
 
+# Whatever the command has to say, on either stream, none of it lands in the job.
+ln job hard_link
+for arguments in '4' '4 --list' '4 --out /dev/stdout' '4 --out /dev/stderr' '4 --out job' '1' '5'; do
+  for redirection in '>> job' '1<> link' '2>> hard_link' '>> job 2>&1'; do
+    expect_exit 2 sh -c "\"\$0\" job $arguments $redirection" "$PROGRAM"
+    cmp job original
+  done
+done
+
 # A pipe can't be read twice.
 mkfifo pipe
 expect_exit 2 "$PROGRAM" pipe 4
