@@ -103,7 +103,7 @@ src/safety.stet state the rules for a restart.
     entry's own move.
   - The position and every setting end up as the entry has them, and the entry's line then leaves
     the machine exactly as it did in the original.
-- The only file that's written is `--out`, and only after a check that it isn't the job.
+- A restart or a list is only saved or printed after a check that it isn't going to the job.
 - Scanning a chunk allocates no memory, and no job under 2^56 bytes makes the command's own code
   crash.
 
@@ -115,6 +115,7 @@ src/safety.stet state the rules for a restart.
   plain model of the router. They also plant each kind of mistake, and endings.
 - Sending the opening to the output, and copying the rest of the job after it.
 - The command line, `--list`, the messages and the exit codes, and that a refusal writes no program.
+- That messages aren't written into the job, once the command line has been understood.
 - That a saved restart is whole or isn't there, even if the power is cut.
 - That the whole command's memory stays small. A test scans and copies a 6 MB job under a cap of 1 MB.
 

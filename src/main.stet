@@ -12,6 +12,7 @@ import ./survey { BadJob, Survey, plain_survey }
 must only panic explicitly
 
 const standard_output: Path = "/dev/stdout"
+const standard_error: Path = "/dev/stderr"
 
 // A restart or a list only goes to a place that's known not to be the job.
 claim never uses files except [files.read, io.save_or_print]
@@ -128,16 +129,26 @@ fn write_restart(job: io.File, options: Options) {
   }))
 }
 
-fn run(options: Options) {
-  if options.out is some(out) and io.is_same_file(out.path(), options.job.path()) {
-    fail cli.invalid("restart", "--out is the job itself")
-  }
+// Standard error leads to the job, so even saying that would change it.
+type NowhereToReport {}
 
+// The shell can send either stream to the job, as in `restart job 4 >> job 2>&1`.
+fn check_outputs(options: Options) {
+  job = options.job.path()
+  if io.is_same_file(standard_error, job) { fail NowhereToReport {} }
+  if io.is_same_file(options.out?.path() else standard_output, job) {
+    output: LogLine = if options.out is none { "standard output" } else { "--out" }
+    fail cli.invalid("restart", "{output} is the job itself")
+  }
+}
+
+fn run(options: Options) {
   job = io.open(options.job.path())
   if job.stat().kind != :file {
     fail cli.invalid("restart", "JOB has to be a regular file, since it's read twice")
   }
 
+  check_outputs(options)
   if options.list {
     io.write_stdout(restart.list_choices(scan(job, options)))
   } else {
@@ -153,6 +164,7 @@ fn main() -> u8 {
       Refusal(refusal) => io.report(1, "restart: {refusal.message}")
       cli.Error(usage) => cli.report(usage)
       io.Error(reason) => io.report(2, "restart: {reason}")
+      NowhereToReport(_) => 2
     }
   }
 

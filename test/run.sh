@@ -49,7 +49,12 @@ expect_text err 'standard output is the job itself'
 ln job hard_link
 for arguments in '4' '4 --list' '4 --out /dev/stdout' '4 --out /dev/stderr' '4 --out job' '1' '5'; do
   for redirection in '>> job' '1<> link' '2>> hard_link' '>> job 2>&1'; do
-    expect_exit 2 sh -c "\"\$0\" job $arguments $redirection" "$PROGRAM"
+    # If the restart goes to standard error, it doesn't matter where standard output leads.
+    case "$arguments $redirection" in
+      *'stderr >> job' | *'stderr 1<> link') wanted=0 ;;
+      *) wanted=2 ;;
+    esac
+    expect_exit "$wanted" sh -c "\"\$0\" job $arguments $redirection" "$PROGRAM"
     cmp job original
   done
 done
