@@ -164,6 +164,25 @@ test "a job that's edited during a run isn't mixed with its old self" with scena
   })
 }
 
+// The units and the move are too far apart to be read at once.
+fn long_job(units: Str, x: Int) -> Text { "{units}\n({"-".repeat(70_000)})\nX{x} Z5\nZ-1\n" }
+
+test "a list isn't made from two versions of a job" with scenarios {
+  with_tool(() => {
+    write_file("job", long_job("G20", 1))
+    (result, _) = sim.pause_at_file_operation(
+      each(1..=20),
+      1m,
+      () => run_command("job 4 --list"),
+      _ => write_file("job", long_job("G21", 10)),
+    )
+
+    expect result.exit_code == 2
+      or result.stdout == "--back 0: line 4, at X25.4 Y0, with T1\n"
+      or result.stdout == "--back 0: line 4, at X10 Y0, with T1\n"
+  })
+}
+
 // What's asked of the command. The heights are in whole millimetres.
 data Asked { line: Int, surface: Int, clearance: Int? = none, back: Int = 0 }
 
