@@ -2,7 +2,9 @@
 import random
 import sim
 import tasks
-import server/scenarios { CommandResult, check_all_or_nothing, read_file, run_command, write_file }
+import server/scenarios {
+  CommandResult, check_all_or_nothing, read_file, remove_file, run_command, write_file,
+}
 import ./mistakes { Mistake }
 import ./model { Move, Router, millimetre }
 import ./sample_jobs
@@ -180,6 +182,40 @@ test "a list isn't made from two versions of a job" with scenarios {
     expect result.exit_code == 2
       or result.stdout == "--back 0: line 4, at X25.4 Y0, with T1\n"
       or result.stdout == "--back 0: line 4, at X10 Y0, with T1\n"
+  })
+}
+
+// Runs the command, and returns all that it printed and saved.
+fn outcome_of(arguments: Str) -> (CommandResult, Text?) {
+  remove_file("new")
+  result = run_command(arguments)
+  (result, read_file("new"))
+}
+
+test "whenever the job is edited, a run gives one version's answer or fails" with scenarios {
+  with_tool(() => {
+    arguments = each("job 4", "job 4 --list", "job 4 -o new")
+    edited = long_job("G21", 10)
+    write_file("job", edited)
+    from_edited = outcome_of(arguments)
+    write_file("job", long_job("G20", 1))
+    from_original = outcome_of(arguments)
+
+    operation = each(1..=30)
+    ((result, saved), edit_made) = sim.pause_at_file_operation(
+      operation,
+      1m,
+      () => outcome_of(arguments),
+      _ => write_file("job", edited),
+    )
+
+    if operation == 30 { expect edit_made is none and result.exit_code == 0 }
+    if result.exit_code == 0 {
+      expect (result, saved) == from_original or (result, saved) == from_edited
+    } else {
+      expect result.exit_code == 2 and saved is none
+      expect result.stderr == "restart: \"job\": it has changed since it was read\n"
+    }
   })
 }
 
