@@ -150,7 +150,7 @@ fn run(options: Options) {
 
   check_outputs(options)
   if options.list {
-    io.write_stdout(restart.list_choices(scan(job, options)))
+    io.write_stdout(restart.list_choices(job.fail_if_changed(() => scan(job, options))))
   } else {
     write_restart(job, options)
   }
