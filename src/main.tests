@@ -1,9 +1,11 @@
 // These tests run the real main on a simulated machine.
+import file_details
+import io
 import random
 import sim
 import tasks
 import server/scenarios {
-  CommandResult, check_all_or_nothing, read_file, remove_file, run_command, write_file,
+  CommandResult, check_all_or_nothing, main_host, read_file, remove_file, run_command, write_file,
 }
 import ./mistakes { Mistake }
 import ./model { Move, Router, millimetre }
@@ -182,6 +184,37 @@ test "a list isn't made from two versions of a job" with scenarios {
     expect result.exit_code == 2
       or result.stdout == "--back 0: line 4, at X25.4 Y0, with T1\n"
       or result.stdout == "--back 0: line 4, at X10 Y0, with T1\n"
+  })
+}
+
+// Writes over the job and puts its modification time back, as `cp -p` or `touch -r` can.
+fn edit_keeping_time(edited: Str) {
+  main_host()
+    .run_function(
+      () => {
+        job = io.open_to_write("job")
+        modified = job.stat().modified
+        job.write_at(0, edited)
+        file_details.set_metadata(job, modified: modified)
+      } catch e {
+        panic("the job couldn't be edited: {e}")
+      }
+    )
+}
+
+test "an edit that keeps the job's size and time doesn't send the tool astray" with scenarios {
+  with_tool(() => {
+    write_file("job", long_job("G20", 1))
+    (result, _) = sim.pause_at_file_operation(
+      each(1..=20),
+      1m,
+      () => run_command("job 4"),
+      _ => edit_keeping_time(long_job("G21", 2)),
+    )
+
+    expect result.exit_code == 2
+      or result.stdout.contains("G53 G0 X25.4 Y0")
+      or result.stdout.contains("G53 G0 X2 Y0")
   })
 }
 
