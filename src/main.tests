@@ -189,17 +189,16 @@ test "a list isn't made from two versions of a job" with scenarios {
 
 // Writes over the job and puts its modification time back, as `cp -p` or `touch -r` can.
 fn edit_keeping_time(edited: Str) {
-  main_host()
-    .run_function(
-      () => {
-        job = io.open_to_write("job")
-        modified = job.stat().modified
-        job.write_at(0, edited)
-        file_details.set_metadata(job, modified: modified)
-      } catch e {
-        panic("the job couldn't be edited: {e}")
-      }
-    )
+  main_host().run_function(() => {
+    overwrite_keeping_time("job", edited) catch e { panic("the job couldn't be edited: {e}") }
+  })
+}
+
+fn overwrite_keeping_time(path: Path, contents: Str) {
+  file = io.open_to_write(path)
+  modified = file.stat().modified
+  file.write_at(0, contents)
+  file_details.set_metadata(file, modified: modified)
 }
 
 test "an edit that keeps the job's size and time doesn't send the tool astray" with scenarios {
@@ -228,7 +227,8 @@ fn outcome_of(arguments: Str) -> (CommandResult, Text?) {
 test "whenever the job is edited, a run gives one version's answer or fails" with scenarios {
   with_tool(() => {
     arguments = each("job 4", "job 4 --list", "job 4 -o new")
-    edited = long_job("G21", 10)
+    keeps_time = each(false, true)
+    edited = long_job("G21", each(2, 10))  // The first has the original's size.
     write_file("job", edited)
     from_edited = outcome_of(arguments)
     write_file("job", long_job("G20", 1))
@@ -239,7 +239,7 @@ test "whenever the job is edited, a run gives one version's answer or fails" wit
       operation,
       1m,
       () => outcome_of(arguments),
-      _ => write_file("job", edited),
+      _ => if keeps_time { edit_keeping_time(edited) } else { write_file("job", edited) },
     )
 
     if operation == 30 { expect edit_made is none and result.exit_code == 0 }
