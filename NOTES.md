@@ -35,6 +35,7 @@ SPEC.md is a short brief, so these were decided without the owner.
 - A line past the end of the file, or past M2 or M30, is refused, since the machine never ran it.
 - Lines after the requested one are copied byte for byte, and aren't checked.
 - The job has to be a regular file, and not a pipe. If it changes during a run, the run fails.
+  Renaming it, replacing it or changing its permissions counts as a change.
 - Neither `--out` nor the output that's printed can go to the job itself, as with `>> JOB`. If
   standard error goes there, the command exits with 2 and says nothing.
 - A run that fails leaves an earlier `--out` file as it was.

@@ -119,5 +119,6 @@ src/safety.stet state the rules for a restart.
 - That a saved restart is whole or isn't there, even if the power is cut.
 - That the whole command's memory stays small. A test scans and copies a 6 MB job under a cap of 1 MB.
 
-**Checked on every run:** that the job's size and modification time stay the same. An edit that
-changes neither isn't noticed.
+**Checked on every run:** that the job's size, modification time and status change time stay the
+same. An edit that changes none of them isn't noticed. That can happen on a disk with coarse times,
+such as a FAT one, or if the edit is made through a memory mapping.

@@ -2,7 +2,9 @@
 //
 // Scans the job as far as the line, and then writes a preamble and copies the rest of the job.
 import cli
+import file_details
 import io
+import tasks
 import ./entries { Back, LineNumber, Tracker }
 import ./numbers { Length }
 import ./restart { Refusal }
@@ -50,6 +52,23 @@ Options is cli.Cli {
 }
 
 fn to_length(height: Height) -> Length { height.units }
+
+// This is longer than one step of the clock that gives files their times, except on a FAT disk.
+const disk_tick = 20ms
+
+// Returns what `reads` does, but fails if the job was changed meanwhile. An edit can keep a file's
+// size and put its modification time back, but it can't put back the time of its last status
+// change.
+fn fail_if_touched<T: Owned, E>(job: io.File, reads: fn() -> T fails E | io.Error) -> T
+    fails E | io.Error {
+  changed = file_details.metadata_of(job).changed
+
+  // An edit in the same tick gets the same time, so it has to be over before the reads begin.
+  _ = tasks.sleep(disk_tick)
+  answer = job.fail_if_changed(reads)
+  if file_details.metadata_of(job).changed != changed { fail job.error(:changed) }
+  answer
+}
 
 fn scan(job: io.File, options: Options) -> Tracker {
   // If the file doesn't change meanwhile, this finds what a plain pass over its lines does.
@@ -104,7 +123,7 @@ fn prepare(job: io.File, options: Options) -> Program {
     }
   }
 
-  tracker = job.fail_if_changed(() => scan(job, options))
+  tracker = fail_if_touched(job, () => scan(job, options))
   planned = restart.plan(tracker, options.back, options.clearance.map(height => to_length(height)))
   opening = planned.opening()
   prove every contents: List<u8> {
@@ -122,7 +141,7 @@ fn prepare(job: io.File, options: Options) -> Program {
 // version of it mustn't be joined to the rest of another, so nothing is written if the job changes
 // during the scan, and nothing is saved if it changes before the copy ends.
 fn write_restart(job: io.File, options: Options) {
-  io.save_or_print(options.out?.path(), add => job.fail_if_changed(() => {
+  io.save_or_print(options.out?.path(), add => fail_if_touched(job, () => {
     program = prepare(job, options)
     add(program.opening)
     job.read_with(at: program.rest_offset, chunk => add(chunk))
@@ -150,7 +169,7 @@ fn run(options: Options) {
 
   check_outputs(options)
   if options.list {
-    io.write_stdout(restart.list_choices(job.fail_if_changed(() => scan(job, options))))
+    io.write_stdout(restart.list_choices(fail_if_touched(job, () => scan(job, options))))
   } else {
     write_restart(job, options)
   }
