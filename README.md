@@ -98,6 +98,8 @@ src/safety.stet state the rules for a restart.
   stopped in:
   - The tool only moves sideways, or has its bit changed, at clearance height or above.
   - No step ends in the wood, makes an arc, or stops the job.
+  - No step ends above clearance height, or above the entry's start if that's higher.
+  - The spindle isn't started until the bit has been changed.
   - The tool only comes down below clearance height once the new bit is loaded, the spindle and the
     extractor are restored, and the spindle has had 5 seconds. It comes down no faster than the
     entry's own move.

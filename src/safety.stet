@@ -55,7 +55,13 @@ pub spec fn Goal.allows(self, before: Progress, block: Block, after: Progress) -
     and (if from.x != to.x or from.y != to.y or block.changes_bit { stays_clear })
     // It may start in the wood, but no line leaves it there, or lower than the target.
     and (if block != Block {} { to.z >= @surface and to.z >= @target.position.z })
-    // It only comes down from there when it's ready to cut, and no faster than the entry's move.
+    // No line leaves it higher than it has to go, where it could hit the top of its travel.
+    and (if block != Block {} { to.z <= max(@clearance, @target.position.z) })
+    // The spindle is never started, or given a speed, while it holds the broken bit.
+    and (if block.spindle is some(:forward | :backward) or block.rpm is not none {
+      after.has_new_bit
+    })
+    // The tool only drops below clearance when it's ready to cut, and no faster than the entry.
     and (if to.z < from.z and to.z < @clearance {
       before.is_ready_to_cut(@target)
         and after.is_ready_to_cut(@target)
