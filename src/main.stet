@@ -123,7 +123,25 @@ fn prepare(job: io.File, options: Options) -> Program {
     }
   }
 
+  // It only refuses a job that has a problem, or a restart that isn't possible.
+  claim every contents: List<u8> {
+    if io.holds(job.name, contents) {
+      (if fails Refusal(_) { not options.request().is_possible(contents) })
+        and (if fails BadJob(problem) {
+          plain_survey(contents, options.line, options.surface.units) fails problem
+        })
+    }
+  }
+
   tracker = fail_if_touched(job, () => scan(job, options))
+  prove every contents: List<u8> {
+    if io.holds(job.name, contents) and options.request().is_possible(contents) {
+      restart.plan(tracker, options.back, options.request().clearance) returns _
+    }
+  } by {
+    rules.can_plan(options.request(), contents, tracker)
+  }
+
   planned = restart.plan(tracker, options.back, options.clearance.map(height => to_length(height)))
   opening = planned.opening()
   prove every contents: List<u8> {

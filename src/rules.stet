@@ -31,6 +31,12 @@ pub spec fn Request.is_met_by(self, job: [u8], opening: [u8], rest_offset: Int) 
     and resumed == original
 }
 
+// Whether the job has the entry that was asked for, and the clearance is above the wood.
+pub spec fn Request.is_possible(self, job: [u8]) -> Bool {
+  highest = highest_by(job, @line) catch _ { return false }
+  @back < entry_lines(job, @line, @surface).size and (@clearance else highest) > @surface
+}
+
 spec fn after_line(before: Machine, job: [u8], line: Int) -> Machine fails Mistake {
   var machine = before
   machine.run(block_at(job, start_of(job, line)))

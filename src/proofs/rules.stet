@@ -55,3 +55,16 @@ pub proof fn is_met(request: Request, job: [u8], tracker: Tracker, entry: Entry,
   prove entry_lines(job, request.line, request.surface).get(request.back) == entry.line.number
   runs_again(job, entry.line.number, request.surface)
 }
+
+// The tracker has all that a possible request needs.
+pub proof fn can_plan(request: Request, job: [u8], tracker: Tracker) {
+  require job.size <= Size.max_items()
+  require plain_survey(job, request.line, request.surface) returns found and found == tracker
+  claim if request.is_possible(job) {
+    tracker.entry(0) is not none
+      and tracker.entry(request.back) is not none
+      and (request.clearance else tracker.highest) > tracker.surface
+  }
+
+  tracks_lines(job, request.line, request.line, request.surface)
+}
