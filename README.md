@@ -115,7 +115,8 @@ src/safety.stet state the rules for a restart.
   counts as a mistake, and numbers such as `+1` or `.5`. The tests restart generated jobs from every
   line, with `--clearance` and `--back` too, and compare each move with the original's on a separate,
   plain model of the router. They also plant each kind of mistake, and endings.
-- Sending the opening to the output, and copying the rest of the job after it.
+- Sending the opening to the output, and then each piece of the rest. It's proved that the rest is
+  read from the right byte, with no limit on its length.
 - The command line, `--list`, the messages and the exit codes, and that a refusal writes no program.
 - That messages aren't written into the job, once the command line has been understood.
 - That a saved restart is whole or isn't there, even if the power is cut.

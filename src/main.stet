@@ -4,6 +4,7 @@
 import cli
 import file_details
 import io
+import system
 import tasks
 import ./entries { Back, LineNumber, Tracker }
 import ./numbers { Length }
@@ -159,6 +160,15 @@ fn prepare(job: io.File, options: Options) -> Program {
 // version of it mustn't be joined to the rest of another, so nothing is written if the job changes
 // during the scan, and nothing is saved if it changes before the copy ends.
 fn write_restart(job: io.File, options: Options) {
+  // The copy reads the job from the program's offset, with no limit, and no failed read is ignored.
+  claim before io.File.read_with(file, at, max_bytes, _) {
+    file.name == job.name
+      and max_bytes == system.no_limit
+      and any prepare(_, _) returned program { at == program.rest_offset }
+  }
+
+  claim if succeeds { io.File.read_with returned _ }
+
   io.save_or_print(options.out?.path(), add => fail_if_touched(job, () => {
     program = prepare(job, options)
     add(program.opening)
