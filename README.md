@@ -46,8 +46,9 @@ wood's surface and ends below it. These two heights are in millimetres on the ta
   the broken line, so give it if your clamps are taller than that.
 
 It exits with 1 if the job can't be restarted from that line, and with 2 for a wrong command line or
-a file that can't be read or written. `--out` saves the whole program or nothing. If you print it
-instead, only use it if the exit code is 0.
+a file that can't be read or written. If a pipe closes while a program is printed, it ends with 141.
+`--out` saves the whole program to a file, or nothing. If you print it or send it to a pipe instead,
+only use it if the exit code is 0.
 
 A job of ten million lines (273 MB) takes about 0.6 seconds, and about 1 MB of memory.
 

@@ -29,8 +29,7 @@ fn approach(target: Machine, clearance: Length) -> List<Step> {
   // An entry that starts above the clearance height is approached from its own height.
   height = max(clearance, position.z)
 
-  // Coming down as the entry itself does, the bit never meets the surface faster than the job's
-  // did.
+  // The tool comes down at the speed of the entry's own move.
   descent: blocks.Motion = if settings.motion == :rapid { :rapid } else { :straight }
   [
     step("rise to clearance height", Block {
