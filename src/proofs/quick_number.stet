@@ -47,7 +47,7 @@ proof fn adds_fraction(word: u64, places: Int) {
   prove every at in 0..8 {
     byte_of(shifted, at) == if 2 <= at < 2 + places { byte_of(word, at - 2) } else { 0 }
   } by {
-    cases places
+    cases places  // For each number of places, the mask is a constant.
   }
 
   moved_digits(word, shifted, 2, places, 2 + places)
