@@ -45,6 +45,11 @@ wood's surface and ends below it. These two heights are in millimetres on the ta
 - `--clearance MM` is the height to travel at. By default it's the highest that the job had been by
   the broken line, so give it if your clamps are taller than that.
 
+You may have turned the work over or moved a clamp at a pause, so a restart that *goes back past a
+pause* is refused. That's one with an `M0` on any line from the entry's through the one that you
+gave, both included. Put the work and the clamps back as they were for that cut, and give
+`--past-pause`. The program is then the usual one, and still has its `M0`.
+
 It exits with 1 if the job can't be restarted from that line, and with 2 for a wrong command line or
 a file that can't be read or written. If a pipe closes while a program is printed, it ends with 141.
 `--out` saves the whole program to a file, or nothing. If you print it or send it to a pipe instead,

@@ -29,6 +29,7 @@ pub type Tracker {
   pub readonly surface: Length,
   pub readonly machine: Machine = Machine {},
   pub readonly highest: Length = 0,
+  pub readonly latest_pause: LineNumber? = none,
 
   // This is a ring, in which each new entry replaces the oldest.
   recent: [Entry?; remembered] = [none; remembered],
@@ -62,6 +63,7 @@ pub fn Tracker.run(edit self, block: Block, line: Line) fails Mistake {
   start = @machine.position
   @machine.run(block)
   @highest = max(@highest, @machine.position.z)
+  if block.stop is some(:pause) { @latest_pause = line.number }
   if start.z >= @surface and @machine.position.z < @surface {
     @newest = (@newest + 1) % remembered
     @recent[@newest] = Entry {
@@ -74,4 +76,10 @@ pub fn Tracker.run(edit self, block: Block, line: Line) fails Mistake {
 // Returns none if the tool hasn't entered the wood that many times.
 pub fn Tracker.entry(self, back: Back) -> Entry? {
   @recent[(@newest + remembered - back) % remembered]
+}
+
+// Returns the latest pause that a restart from this entry would go back past, even on its own line.
+pub fn Tracker.pause_since(self, entry: Entry) -> LineNumber? {
+  pause = try @latest_pause
+  if pause >= entry.line.number { pause } else { none }
 }

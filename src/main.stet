@@ -40,6 +40,7 @@ data Options {
   out: cli.File?,       // save the new program here instead of printing it
   list: Bool,           // list the recent entry points instead of writing a program
   back: Back = 0,       // restart this many entry points before the latest
+  past_pause: Bool,     // allow going back past an M0, once the work is as it was before it
   clearance: Height?,   // the Z to travel at (default: the highest that the job has been)
   surface: Height = 0,  // the Z of the top of the wood
 } where not list or out is none, "--list prints, so it can't go with --out"
@@ -137,13 +138,14 @@ fn prepare(job: io.File, options: Options) -> Program {
   tracker = fail_if_touched(job, () => scan(job, options))
   prove every contents: List<u8> {
     if io.holds(job.name, contents) and options.request().is_possible(contents) {
-      restart.plan(tracker, options.back, options.request().clearance) returns _
+      restart.plan(tracker, options.back, options.request().clearance, options.past_pause) returns _
     }
   } by {
     rules.can_plan(options.request(), contents, tracker)
   }
 
-  planned = restart.plan(tracker, options.back, options.clearance.map(height => to_length(height)))
+  clearance = options.clearance.map(height => to_length(height))
+  planned = restart.plan(tracker, options.back, clearance, options.past_pause)
   opening = planned.opening()
   prove every contents: List<u8> {
     if io.holds(job.name, contents) {
@@ -208,7 +210,7 @@ fn main() -> u8 {
   run(options) catch e {
     return match e {
       BadJob(problem) => io.report(1, "restart: {problem}")
-      Refusal(refusal) => io.report(1, "restart: {refusal.message}")
+      Refusal(refusal) => io.report(1, "restart: {refusal}")
       cli.Error(usage) => cli.report(usage)
       io.Error(reason) => io.report(2, "restart: {reason}")
       NowhereToReport(_) => 2

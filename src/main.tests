@@ -87,10 +87,106 @@ test "an earlier entry can be listed and chosen" with scenarios {
 
       """
     expect run_command("panel 12 --back 1") == run_command("panel 7")
-    expect run_command("panel 12 --back 2") == refused(1, "{Refusal.too_far_back.message}")
-    expect run_command("panel 6 --list") == refused(1, "{Refusal.no_entry.message}")
+    expect run_command("panel 12 --back 2") == refused(1, "{Refusal.too_far_back}")
+    expect run_command("panel 6 --list") == refused(1, "{Refusal.no_entry}")
     expect run_command("panel 12 --back 16").exit_code == 2
     expect run_command("panel 12 --list -o new").exit_code == 2
+  })
+}
+
+const two_faces = """
+  S18000 M3 M8
+  G4 P30
+  G0 Z15
+  X10 Y10
+  G1 Z-6 F600
+  X200
+  G0 Z15
+  M5 M0 (turn the panel over)
+  M3
+  G0 X10 Y50
+  G1 Z-3
+  X200 (no M0 here)
+  G0 Z15 M0
+  M30
+
+  """
+
+// The second pause is on an entry's own line.
+const two_pauses = """
+  S12000 M3
+  G0 Z10
+  G1 Z-2 F300
+  G0 Z10
+  M0
+  X50
+  G1 Z-2 m00
+  G0 Z10
+  X100
+  G1 Z-2
+  Y40
+  G0 Z10
+  M2
+
+  """
+
+fn refused_for_pause(line: Int) -> CommandResult {
+  refused(
+    1,
+    "this goes back past the pause at line {line}, so put the work and the clamps back as they "
+      + "were for that cut, and give --past-pause",
+  )
+}
+
+test "going back past a pause is refused, even if it's on the requested line" with scenarios {
+  with_tool(() => {
+    write_file("job", two_faces)
+    for arguments in ["job 8", "job 10", "job 12 --back 1", "job 10 -o new"] {
+      expect run_command(arguments) == refused_for_pause(8)
+    }
+
+    expect read_file("new") is none
+    expect run_command("job 13 --back 1") == refused_for_pause(13)
+  })
+}
+
+test "a pause on the entry's own line counts, and the latest is named" with scenarios {
+  with_tool(() => {
+    write_file("job", two_pauses)
+    for arguments in ["job 7", "job 11 --back 1", "job 11 --back 2"] {
+      expect run_command(arguments) == refused_for_pause(7)
+    }
+  })
+}
+
+test "a pause before the entry, after the line or in a comment doesn't count" with scenarios {
+  with_tool(() => {
+    write_file("job", "Z5\nM0\nZ-1 (M0)\nX1 ; M0\nM0\n")
+    expect run_command("job 4").stdout.starts_with("(Restart from line 3)\n")
+    expect run_command("job 4 --past-pause") == run_command("job 4")
+  })
+}
+
+test "--past-pause gives the usual program, which still has its pause" with scenarios {
+  with_tool(() => {
+    write_file("job", two_faces)
+    result = run_command("job 10 --past-pause")
+    expect result == run_command("job 7")
+    expect result.stdout.contains("\nM5 M0 (turn the panel over)\n")
+  })
+}
+
+test "every other refusal comes before a pause's, and --past-pause lifts none" with scenarios {
+  with_tool(() => {
+    write_file("job", "Z5 M0\nZ-1\nM0\nG81\n")
+    write_file("short", "Z5\nZ-1\nM0\n")
+    for flag in ["", " --past-pause"] {
+      expect run_command("job 1{flag}") == refused(1, "{Refusal.no_entry}")
+      expect run_command("job 3 --back 1{flag}") == refused(1, "{Refusal.too_far_back}")
+      expect run_command("job 3 --clearance 0{flag}") == refused(1, "{Refusal.no_clearance}")
+      expect run_command("job 4{flag}") == refused(1, "line 4: {Mistake.unknown_code.message}")
+      expect run_command("short 4{flag}") == refused(1, "the job ends at line 3")
+    }
   })
 }
 
@@ -103,8 +199,8 @@ test "the rest of the job is copied byte for byte" with scenarios {
 
 test "a job that can't be restarted gets a reason and no program" with scenarios {
   with_tool(() => {
-    no_clearance = refused(1, "{Refusal.no_clearance.message}")
-    expect run_command("panel 6") == refused(1, "{Refusal.no_entry.message}")
+    no_clearance = refused(1, "{Refusal.no_clearance}")
+    expect run_command("panel 6") == refused(1, "{Refusal.no_entry}")
     expect run_command("panel 15") == refused(1, "the job ends at line 14")
     expect run_command("panel 12 --clearance 0") == no_clearance
 
@@ -273,7 +369,8 @@ fn check_restart(job: [Text], asked: Asked, take stopped: Router) {
     if move.from[2] >= surface and move.to[2] < surface { entries.insert(0, (index, move)) }
   }
 
-  result = run_command(asked.arguments())
+  without_flag = run_command(asked.arguments())
+  result = run_command("{asked.arguments()} --past-pause")
   clearance = if asked.clearance is some(height) { height * millimetre } else { highest }
   refusal: Refusal? = if entries.is_empty() {
     :no_entry
@@ -286,11 +383,17 @@ fn check_restart(job: [Text], asked: Asked, take stopped: Router) {
   }
 
   if refusal is some(reason) {
-    expect result == refused(1, "{reason.message}")
+    expect result == refused(1, "{reason}") and without_flag == result
     return
   }
 
   (entry, plunge) = entries[asked.back]
+  if job[entry..asked.line].find_last_where(line => model.pauses(line)) is some(distance) {
+    expect without_flag == refused_for_pause(entry + distance + 1)
+  } else {
+    expect without_flag == result
+  }
+
   rest = job[entry..]
   copied = rest.join("\n") + "\n"
   expect result.exit_code == 0 and result.stdout.ends_with("\n" + copied)
@@ -366,12 +469,12 @@ fn check_mistake(seed: u64, at: Int, mistake: Mistake) {
   }
 
   // Past the requested line, it's only copied.
-  var expected = run_command("good {at}")
+  var expected = run_command("good {at} --past-pause")
   if expected.exit_code == 0 {
     expected.stdout = "{expected.stdout.trim_suffix(later)}{planted}\n{later}"
   }
 
-  expect run_command("bad {at}") == expected
+  expect run_command("bad {at} --past-pause") == expected
 }
 
 type SampleLine = Int where 1 <= it < 40

@@ -68,6 +68,8 @@ fn value(words: [Text], letter: Str) -> Int? {
   number.units
 }
 
+pub fn pauses(line: Str) -> Bool { words_of(line).has("M0") }
+
 fn Router.length(self, words: [Text], letter: Str) -> Int? {
   millionths = try value(words, letter)
   millionths * if @units == "G20" { 254 } else { 10 }

@@ -1,6 +1,6 @@
 // Decides where a surveyed job restarts, and at what height the tool travels there.
 import ./blocks { Block }
-import ./entries { Back, Entry, Tracker }
+import ./entries { Back, Entry, LineNumber, Tracker }
 import ./lines { blocks_in, is_comment, is_one_line, joins_lines }
 import ./numbers { Length, format }
 import ./preamble
@@ -19,14 +19,29 @@ pub spec fn Restart.goal(self) -> Goal {
   Goal { target: @entry.machine, clearance: @clearance, surface: @surface }
 }
 
-pub table Refusal | message: LogLine {
-  no_entry        | "the tool hasn't entered the wood by that line (is --surface right?)"
-  too_far_back    | "the tool hasn't entered the wood that many times (see --list)"
-  no_clearance    | "the clearance height isn't above the wood, so give a --clearance that is"
+pub type Refusal = no_entry | too_far_back | no_clearance | past_pause(line: LineNumber)
+
+pub Refusal is Shown {
+  fn text(self) -> LogLine {
+    match self {
+      :no_entry => "the tool hasn't entered the wood by that line (is --surface right?)"
+      :too_far_back => "the tool hasn't entered the wood that many times (see --list)"
+      :no_clearance => "the clearance height isn't above the wood, so give a --clearance that is"
+      :past_pause(line) => {
+        advice: LogLine = "put the work and the clamps back as they were for that cut"
+        "this goes back past the pause at line {line}, so {advice}, and give --past-pause"
+      }
+    }
+  }
 }
 
 // The job has already cleared its clamps at its highest, so that's the default clearance.
-pub fn plan(tracker: Tracker, back: Back, chosen_clearance: Length?) -> Restart fails Refusal {
+pub fn plan(
+  tracker: Tracker,
+  back: Back,
+  chosen_clearance: Length?,
+  may_pass_pause: Bool,
+) -> Restart fails Refusal {
   claim succeeds
     == (tracker.entry(0) is not none
       and tracker.entry(back) is not none
@@ -45,6 +60,7 @@ pub fn plan(tracker: Tracker, back: Back, chosen_clearance: Length?) -> Restart 
   entry = tracker.entry(back) else fail :too_far_back
   clearance = chosen_clearance else tracker.highest
   if clearance <= tracker.surface { fail :no_clearance }
+  if not may_pass_pause and tracker.pause_since(entry) is some(line) { fail :past_pause(line) }
   Restart { entry, clearance, surface: tracker.surface }
 }
 
