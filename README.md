@@ -48,7 +48,8 @@ wood's surface and ends below it. These two heights are in millimetres on the ta
 You may have turned the work over or moved a clamp at a pause, so a restart that *goes back past a
 pause* is refused. That's one with an `M0` on any line from the entry's through the one that you
 gave, both included. Put the work and the clamps back as they were for that cut, and give
-`--past-pause`. The program is then the usual one, and still has its `M0`.
+`--past-pause`. The program is then the usual one, and still has its `M0`. In `--list`, each entry
+that needs the flag ends with the latest such pause, as in `, before the pause at line 8`.
 
 It exits with 1 if the job can't be restarted from that line, and with 2 for a wrong command line or
 a file that can't be read or written. If a pipe closes while a program is printed, it ends with 141.

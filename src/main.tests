@@ -190,6 +190,20 @@ test "every other refusal comes before a pause's, and --past-pause lifts none" w
   })
 }
 
+test "--list marks each entry that needs --past-pause, even if it's given" with scenarios {
+  with_tool(() => {
+    write_file("job", two_pauses)
+    listed = """
+      --back 0: line 10, at X100 Y0, with T1
+      --back 1: line 7, at X50 Y0, with T1, before the pause at line 7
+      --back 2: line 3, at X0 Y0, with T1, before the pause at line 7
+
+      """
+    expect run_command("job 11 --list") == CommandResult { stdout: listed }
+    expect run_command("job 11 --list --past-pause") == CommandResult { stdout: listed }
+  })
+}
+
 test "the rest of the job is copied byte for byte" with scenarios {
   with_tool(() => {
     write_file("odd", "Z5\r\nz-1 (é)\r\n\r\nnot a line of any job")
@@ -450,6 +464,23 @@ test "any of the last 16 entries of a long job can be chosen" with scenarios {
     expect run_command("job 600 --list").stdout.lines().size == 16
     for back in 0..16 {
       check_restart(job, Asked { line: 600, surface: 0, back }, Router())
+    }
+  })
+}
+
+test "--list names a pause just when a restart from that entry is refused for it" with scenarios {
+  with_tool(() => {
+    write_file("job", sample_jobs.lines(7, 600).join("\n") + "\n")
+    line = each(100, 200, 300, 400, 500, 600)
+    listed = run_command("job {line} --list")
+    expect listed.exit_code == 0
+    for back, choice in listed.stdout.lines() {
+      result = run_command("job {line} --back {back}")
+      if choice.cut_text(", before the pause at line ") is (_, some(digits)) {
+        expect digits.to_int() is some(pause) and result == refused_for_pause(pause)
+      } else {
+        expect result.exit_code == 0
+      }
     }
   })
 }

@@ -70,9 +70,15 @@ pub fn list_choices(tracker: Tracker) -> Text fails Refusal {
 
   var choices = ""
   for back in 0..entries.remembered {
-    Entry { line, machine } = tracker.entry(back) else break
+    entry = tracker.entry(back) else break
+    Entry { line, machine } = entry
     place = "X{format(machine.position.x)} Y{format(machine.position.y)}"
-    choices.add("--back {back}: line {line.number}, at {place}, with T{machine.settings.bit}\n")
+    choices.add("--back {back}: line {line.number}, at {place}, with T{machine.settings.bit}")
+    if tracker.pause_since(entry) is some(pause) {
+      choices.add(", before the pause at line {pause}")
+    }
+
+    choices.add("\n")
   }
 
   choices
