@@ -51,6 +51,10 @@ gave, both included. Put the work and the clamps back as they were for that cut,
 `--past-pause`. The program is then the usual one, and still has its `M0`. In `--list`, each entry
 that needs the flag ends with the latest such pause, as in `, before the pause at line 8`.
 
+The preamble gives the spindle as long as the longest single `G4` before the entry's line, and never
+less than 5 seconds. The command can't tell what a wait was for, so a long one for another purpose
+lengthens this one too.
+
 It exits with 1 if the job can't be restarted from that line, and with 2 for a wrong command line or
 a file that can't be read or written. If a pipe closes while a program is printed, it ends with 141.
 `--out` saves the whole program to a file, or nothing. If you print it or send it to a pipe instead,

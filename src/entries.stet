@@ -2,7 +2,7 @@
 import ./blocks { Block }
 import ./machine { Machine }
 import ./mistakes { Mistake }
-import ./numbers { Length }
+import ./numbers { Amount, Length }
 
 part proofs/entries
 
@@ -23,6 +23,9 @@ pub data Entry {
   // The position is from before the line, but the settings are from after it. Running the line
   // again then changes no setting, and a restart already has its feed and its spindle speed.
   machine: Machine,
+
+  // This is the longest single G4 on any earlier line, or 0 if there's none.
+  longest_wait: Amount,
 }
 
 pub type Tracker {
@@ -30,6 +33,7 @@ pub type Tracker {
   pub readonly machine: Machine = Machine {},
   pub readonly highest: Length = 0,
   pub readonly latest_pause: LineNumber? = none,
+  pub readonly longest_wait: Amount = 0,
 
   // This is a ring, in which each new entry replaces the oldest.
   recent: [Entry?; remembered] = [none; remembered],
@@ -51,6 +55,7 @@ pub fn Tracker.run(edit self, block: Block, line: Line) fails Mistake {
       @entry(0) == Entry {
         line,
         machine: Machine { position: old @machine.position, settings: @machine.settings },
+        longest_wait: old @longest_wait,
       } and every back in 1..remembered { @entry(back) == (old self).entry(back - 1) }
     } else {
       every back in 0..remembered { @entry(back) == (old self).entry(back) }
@@ -69,7 +74,12 @@ pub fn Tracker.run(edit self, block: Block, line: Line) fails Mistake {
     @recent[@newest] = Entry {
       line,
       machine: Machine { position: start, settings: @machine.settings },
+      longest_wait: @longest_wait,
     }
+  }
+
+  if block.action is some(:dwell) and block.p is some(wait) {
+    @longest_wait = max(@longest_wait, wait)
   }
 }
 

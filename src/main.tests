@@ -204,6 +204,161 @@ test "--list marks each entry that needs --past-pause, even if it's given" with 
   })
 }
 
+const zero_offsets = """
+  G10 P1 X0 Y0 Z0                 (restore the origin of G54)
+  G10 P2 X0 Y0 Z0                 (restore the origin of G55)
+  G10 P3 X0 Y0 Z0                 (restore the origin of G56)
+  G10 P4 X0 Y0 Z0                 (restore the origin of G57)
+  G10 P5 X0 Y0 Z0                 (restore the origin of G58)
+  G10 P6 X0 Y0 Z0                 (restore the origin of G59)
+  G52 X0 Y0 Z0                    (restore the shift)
+  """
+
+fn printed(program: Str) -> CommandResult { CommandResult { stdout: program } }
+
+test "the spindle gets the job's own wait, on either side of a pause" with scenarios {
+  with_tool(() => {
+    write_file("job", two_faces)
+    expect run_command("job 12 --back 1 --past-pause") == printed("""
+      (Restart from line 5)
+      G21 G53 G0 Z15                  (rise to clearance height)
+      T1 M6                           (load and measure the new bit)
+      S18000 M3 M8                    (restore the spindle and the extractor)
+      G4 P30                          (let the spindle reach its speed)
+      G53 G0 X10 Y10                  (travel to the entry point)
+      G53 G1 Z15 F600                 (come down to where the entry starts)
+      {zero_offsets}
+      G21 G90 G54 G1 T1               (restore the modes and the next bit)
+      (The job goes on from its line 5)
+      G1 Z-6 F600
+      X200
+      G0 Z15
+      M5 M0 (turn the panel over)
+      M3
+      G0 X10 Y50
+      G1 Z-3
+      X200 (no M0 here)
+      G0 Z15 M0
+      M30
+
+      """)
+    expect run_command("job 12") == printed("""
+      (Restart from line 11)
+      G21 G53 G0 Z15                  (rise to clearance height)
+      T1 M6                           (load and measure the new bit)
+      S18000 M3 M8                    (restore the spindle and the extractor)
+      G4 P30                          (let the spindle reach its speed)
+      G53 G0 X10 Y50                  (travel to the entry point)
+      G53 G1 Z15 F600                 (come down to where the entry starts)
+      {zero_offsets}
+      G21 G90 G54 G1 T1               (restore the modes and the next bit)
+      (The job goes on from its line 11)
+      G1 Z-3
+      X200 (no M0 here)
+      G0 Z15 M0
+      M30
+
+      """)
+  })
+}
+
+test "the longest wait before the chosen entry is used, in any units" with scenarios {
+  with_tool(() => {
+    write_file(
+      "job",
+      """
+        G20 S9000 M3
+        G4 P7.50
+        G4 P6
+        G0 Z0.5
+        X1 Y1
+        Z0.1
+        G1 Z-0.25 F20
+        G0 Z0.5
+        G4 P60
+        X2
+        G1 Z-0.25
+        G0 Z0.5
+        M2
+
+        """,
+    )
+    expect run_command("job 11 --back 1") == printed("""
+      (Restart from line 7)
+      G21 G53 G0 Z12.7                (rise to clearance height)
+      T1 M6                           (load and measure the new bit)
+      S9000 M3 M9                     (restore the spindle and the extractor)
+      G4 P7.5                         (let the spindle reach its speed)
+      G53 G0 X25.4 Y25.4              (travel to the entry point)
+      G53 G1 Z2.54 F508               (come down to where the entry starts)
+      {zero_offsets}
+      G20 G90 G54 G1 T1               (restore the modes and the next bit)
+      (The job goes on from its line 7)
+      G1 Z-0.25 F20
+      G0 Z0.5
+      G4 P60
+      X2
+      G1 Z-0.25
+      G0 Z0.5
+      M2
+
+      """)
+  })
+}
+
+test "short waits aren't added up, and a later one doesn't count" with scenarios {
+  with_tool(() => {
+    write_file(
+      "job",
+      """
+        S12000 M3
+        G4 P3
+        G4 P4
+        G0 Z10
+        G1 Z-2 F300
+        G4 P20
+        X40
+        G0 Z10
+        M2
+
+        """,
+    )
+    expect run_command("job 7 --past-pause") == printed("""
+      (Restart from line 5)
+      G21 G53 G0 Z10                  (rise to clearance height)
+      T1 M6                           (load and measure the new bit)
+      S12000 M3 M9                    (restore the spindle and the extractor)
+      G4 P5                           (let the spindle reach its speed)
+      G53 G0 X0 Y0                    (travel to the entry point)
+      G53 G1 Z10 F300                 (come down to where the entry starts)
+      {zero_offsets}
+      G21 G90 G54 G1 T1               (restore the modes and the next bit)
+      (The job goes on from its line 5)
+      G1 Z-2 F300
+      G4 P20
+      X40
+      G0 Z10
+      M2
+
+      """)
+  })
+}
+
+test "any G4 of over 5 seconds lengthens the wait, and nothing else does" with scenarios {
+  with_tool(() => {
+    (line, wait) = each(
+      ("G4 P4.999999", "P5"),
+      ("G4 P5.000001", "P5.000001"),
+      ("G4 P999999999.999999", "P999999999.999999"),
+      ("p09.0 M5 M0 g04", "P9"),
+      ("G10 P6 X1", "P5"),
+      ("(G4 P30) ; G4 P30", "P5"),
+    )
+    write_file("job", "Z5\n{line}\nZ-1\n")
+    expect run_command("job 3").stdout.contains("\nG4 {wait} ")
+  })
+}
+
 test "the rest of the job is copied byte for byte" with scenarios {
   with_tool(() => {
     write_file("odd", "Z5\r\nz-1 (é)\r\n\r\nnot a line of any job")
@@ -413,9 +568,13 @@ fn check_restart(job: [Text], asked: Asked, take stopped: Router) {
   expect result.exit_code == 0 and result.stdout.ends_with("\n" + copied)
   expect result.stdout.starts_with("(Restart from line {entry + 1})\n")
 
+  opening = result.stdout.trim_suffix(copied).lines().map(line => "{line}")
+  longest_wait = job[..entry].filter_map(line => model.wait_of(line)).max() else 0
+  expect opening.filter_map(line => model.wait_of(line)) == [max(longest_wait, 5_000_000)]
+
   var router = stopped
   height = max(clearance, plunge.from[2])
-  approach = router.run(result.stdout.trim_suffix(copied).lines().map(line => "{line}"))
+  approach = router.run(opening)
   expect approach[0].to[2] == height
   for move in approach {
     expect move.to[2] >= surface and move.motion is "G0" | "G1"

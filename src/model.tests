@@ -70,6 +70,12 @@ fn value(words: [Text], letter: Str) -> Int? {
 
 pub fn pauses(line: Str) -> Bool { words_of(line).has("M0") }
 
+// Returns how long the line waits, in millionths of a second.
+pub fn wait_of(line: Str) -> Int? {
+  words = words_of(line)
+  if words.has("G4") { value(words, "P") } else { none }
+}
+
 fn Router.length(self, words: [Text], letter: Str) -> Int? {
   millionths = try value(words, letter)
   millionths * if @units == "G20" { 254 } else { 10 }

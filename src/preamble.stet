@@ -10,24 +10,27 @@ import ./safety { Goal, Progress }
 
 part proofs/preamble
 
-const spin_up_seconds: Amount = 5 * one
+const min_spin_up_seconds: Amount = 5 * one
 
 // A line of the preamble, with a comment for the person at the machine.
 pub data Step { block: Block, comment: Text }
 
-pub fn steps(target: Machine, clearance: Length) -> List<Step> {
+pub fn steps(target: Machine, clearance: Length, longest_wait: Amount) -> List<Step> {
   claim every each_step in result { is_comment(each_step.comment) }
 
-  var all = approach(target, clearance)
+  var all = approach(target, clearance, longest_wait)
   all.append(restore(target.settings))
   all
 }
 
-fn approach(target: Machine, clearance: Length) -> List<Step> {
+fn approach(target: Machine, clearance: Length, longest_wait: Amount) -> List<Step> {
   Machine { position, settings } = target
 
   // An entry that starts above the clearance height is approached from its own height.
   height = max(clearance, position.z)
+
+  // Any of the job's waits may have been for the spindle.
+  spin_up_seconds = max(min_spin_up_seconds, longest_wait)
 
   // The tool comes down at the speed of the entry's own move.
   descent: blocks.Motion = if settings.motion == :rapid { :rapid } else { :straight }
@@ -96,11 +99,11 @@ fn restore_origin(settings: Settings, fixture: Fixture) -> Step {
 fn step(take comment: Text, block: Block) -> Step { Step { block, comment } }
 
 // Writes the steps as lines of a job.
-pub fn text(target: Machine, clearance: Length) -> Text {
+pub fn text(target: Machine, clearance: Length, longest_wait: Amount) -> Text {
   // The scanner reads the lines back as exactly the steps' blocks.
-  claim blocks_in(result) == blocks_of(steps(target, clearance))
+  claim blocks_in(result) == blocks_of(steps(target, clearance, longest_wait))
 
-  all = steps(target, clearance)
+  all = steps(target, clearance, longest_wait)
   var written = ""
   for at, each_step in all {
     // Each line so far reads back as its step.

@@ -20,7 +20,7 @@ test "a preamble, worked by hand" {
     edit target,
     "T2 M6\nT3 S18000 M3 M8\nG20 G10 P2 X4 Y8\nG52 Z-0.125\nG55 X1 Y1 Z0.25\nG91 G2 F40",
   )
-  expect text(target, 20 * one) == """
+  expect text(target, 20 * one, longest_wait: 0) == """
     G21 G53 G0 Z20                  (rise to clearance height)
     T2 M6                           (load and measure the new bit)
     S18000 M3 M8                    (restore the spindle and the extractor)
@@ -43,13 +43,14 @@ test "the text takes any stopped machine up, across and down to the target" (
   stopped: Machine,
   wanted: Machine,
   clearance: Length,
+  longest_wait: Amount,
 ) {
   // An entry has just moved, so if it cuts, it has a feed.
   var target = wanted
   if target.settings.feed == 0 { target.settings.motion = :rapid }
 
   var machine = stopped
-  var path = run_text(edit machine, text(target, clearance))
+  var path = run_text(edit machine, text(target, clearance, longest_wait))
   expect machine == target
 
   height = max(clearance, target.position.z)

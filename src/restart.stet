@@ -16,7 +16,12 @@ pub type Restart {
   claim @entry.machine.settings.can_move()
 
 pub spec fn Restart.goal(self) -> Goal {
-  Goal { target: @entry.machine, clearance: @clearance, surface: @surface }
+  Goal {
+    target: @entry.machine,
+    clearance: @clearance,
+    surface: @surface,
+    longest_wait: @entry.longest_wait,
+  }
 }
 
 pub type Refusal = no_entry | too_far_back | no_clearance | past_pause(line: LineNumber)
@@ -71,7 +76,7 @@ pub fn list_choices(tracker: Tracker) -> Text fails Refusal {
   var choices = ""
   for back in 0..entries.remembered {
     entry = tracker.entry(back) else break
-    Entry { line, machine } = entry
+    Entry { line, machine, longest_wait: _ } = entry
     place = "X{format(machine.position.x)} Y{format(machine.position.y)}"
     choices.add("--back {back}: line {line.number}, at {place}, with T{machine.settings.bit}")
     if tracker.pause_since(entry) is some(pause) {
@@ -91,7 +96,7 @@ pub fn Restart.opening(self) -> Text {
 
   line = @entry.line.number
   heading = comment_line("Restart from line {line}")
-  steps = preamble.text(@entry.machine, @clearance)
+  steps = preamble.text(@entry.machine, @clearance, @entry.longest_wait)
   handover = comment_line("The job goes on from its line {line}")
   proof {
     // The text is a comment, then the steps, and then another comment.

@@ -5,7 +5,7 @@ import ./entries { Back, Entry, LineNumber, Tracker }
 import ./lines { block_at, start_of }
 import ./machine { Machine }
 import ./mistakes { Mistake }
-import ./numbers { Length }
+import ./numbers { Amount, Length }
 import ./safety { Goal }
 import ./survey { first_lines, plain_survey }
 
@@ -19,12 +19,13 @@ pub spec fn Request.is_met_by(self, job: [u8], opening: [u8], rest_offset: Int) 
   target = entry_machine(job, line) catch _ { return false }
   highest = highest_by(job, @line) catch _ { return false }
   clearance = @clearance else highest
+  longest_wait = longest_wait_by(job, line - 1)
 
   // The job goes on from the first byte of the entry that was asked for.
   rest_offset == start_of(job, line)
     // The opening gets there safely, and travels above the wood.
     and clearance > @surface
-    and Goal { target, clearance, surface: @surface }.is_met_by(opening)
+    and Goal { target, clearance, surface: @surface, longest_wait }.is_met_by(opening)
     // That line then leaves all that lingers as it first did, so each later one does too.
     and after_line(target, job, line) returns resumed
     and after_lines(job, line) returns original
@@ -53,6 +54,18 @@ spec fn highest_by(job: [u8], count: Int) -> Length fails Mistake {
   } else {
     max(highest_by(job, count - 1), after_lines(job, count).position.z)
   }
+}
+
+// This is 0 unless the line has a G4.
+spec fn wait_on(job: [u8], line: Int) -> Amount {
+  block = block_at(job, start_of(job, line)) catch _ { return 0 }
+  if block.action is some(:dwell) { block.p else 0 } else { 0 }
+}
+
+spec fn longest_wait_by(job: [u8], count: Int) -> Amount {
+  claim every line in 1..=count { wait_on(job, line) <= result }
+
+  if count <= 0 { 0 } else { max(longest_wait_by(job, count - 1), wait_on(job, count)) }
 }
 
 spec fn enters_wood(job: [u8], line: Int, surface: Length) -> Bool {

@@ -4,33 +4,33 @@ import ./blocks { Block }
 import ./lines { blocks_in }
 import ./machine { Machine }
 import ./mistakes { Mistake }
-import ./numbers { Length, one }
+import ./numbers { Amount, Length, one }
 
 // The machine partway through the lines, with what it doesn't itself remember.
 pub spec data Progress {
   machine: Machine,
   has_new_bit: Bool = false,
-  is_up_to_speed: Bool = false,  // It has waited 5 seconds since the spindle was last touched.
+  waited: Amount = 0,  // This is its longest wait since the spindle was last touched.
 }
 
 pub spec fn Progress.after(self, block: Block) -> Progress fails Mistake {
   var machine = @machine
   machine.run(block)
-  waits = block.action is some(:dwell) and (block.p else 0) >= 5 * one
+  wait = if block.action is some(:dwell) { block.p else 0 } else { 0 }
   touches_spindle = block.changes_bit or block.spindle is not none or block.rpm is not none
   Progress {
     machine,
     has_new_bit: @has_new_bit or block.changes_bit,
-    is_up_to_speed: not touches_spindle and (waits or @is_up_to_speed),
+    waited: if touches_spindle { 0 } else { max(@waited, wait) },
   }
 }
 
 // The broken bit has been replaced, and the new one is turning as it will for the cut.
-pub spec fn Progress.is_ready_to_cut(self, target: Machine) -> Bool {
+pub spec fn Progress.is_ready_to_cut(self, goal: Goal) -> Bool {
   now = @machine.settings
-  wanted = target.settings
+  wanted = goal.target.settings
   @has_new_bit
-    and @is_up_to_speed
+    and @waited >= goal.wait()
     and (now.bit, now.rpm, now.spindle) == (wanted.bit, wanted.rpm, wanted.spindle)
     and now.extractor_on == wanted.extractor_on
 }
@@ -41,8 +41,11 @@ spec fn is_no_faster(machine: Machine, target: Machine) -> Bool {
     or (machine.settings.motion != :rapid and machine.settings.feed <= target.settings.feed)
 }
 
-// Where a restart is going, and the heights that it has to respect on the way.
-pub spec data Goal { target: Machine, clearance: Length, surface: Length }
+// Where a restart is going, and what it has to respect on the way.
+pub spec data Goal { target: Machine, clearance: Length, surface: Length, longest_wait: Amount }
+
+// The spindle needs 5 seconds, or the job's longest wait before the entry if that's longer.
+pub spec fn Goal.wait(self) -> Int { max(5 * one, @longest_wait) }
 
 pub spec fn Goal.allows(self, before: Progress, block: Block, after: Progress) -> Bool {
   from = before.machine.position
@@ -63,10 +66,12 @@ pub spec fn Goal.allows(self, before: Progress, block: Block, after: Progress) -
     })
     // The tool only drops below clearance when it's ready to cut, and no faster than the entry.
     and (if to.z < from.z and to.z < @clearance {
-      before.is_ready_to_cut(@target)
-        and after.is_ready_to_cut(@target)
+      before.is_ready_to_cut(self)
+        and after.is_ready_to_cut(self)
         and is_no_faster(after.machine, @target)
     })
+    // No line waits longer than the spindle needs.
+    and (if block.action is some(:dwell) { (block.p else 0) <= @wait() })
     // Nothing pauses or ends the job.
     and block.stop is none
 }
@@ -75,7 +80,7 @@ pub spec fn Goal.allows(self, before: Progress, block: Block, after: Progress) -
 pub spec fn Goal.is_reached(self, from: Progress, all: [Block]) -> Bool {
   decreases all.size
 
-  block = all.first() else return from.machine == @target and from.is_ready_to_cut(@target)
+  block = all.first() else return from.machine == @target and from.is_ready_to_cut(self)
   next = from.after(block) catch _ { return false }
   @allows(from, block, next) and @is_reached(next, all[1..])
 }

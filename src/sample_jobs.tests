@@ -5,6 +5,7 @@ import ./mistakes { Mistake }
 
 const lengths: List<Text> = ["0", "1", "-1", "2", "-2", "0.5", "-0.125", "0.00001", "-3.14159"]
 const odd_lengths: List<Text> = ["+1.5", ".25", "-.75", "2.", "-001.50000000", "-0"]
+const waits: List<Text> = ["P0", "P2", "P0.5", "P5", "P5.000001", "P07.50", "P30"]
 
 // Some of these would change the job if they were read as words.
 const comments: List<Text> = ["()", "(G20 Z-9)", "(a; b)", "((é)"]
@@ -66,7 +67,7 @@ pub fn lines(seed: u64, count: Int) -> List<Text> {
     }
 
     if rng.below(15) == 0 {
-      words.extend(["G4", pick(edit rng, ["P0", "P2", "P0.5"])])
+      words.extend(["G4", pick(edit rng, waits)])
       job.push(spell(edit rng, words))
       continue
     }

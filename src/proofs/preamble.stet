@@ -14,7 +14,7 @@ spec fn is_ready_for(done: Int, progress: Progress, goal: Goal) -> Bool {
         and settings.spindle == wanted.spindle
         and settings.extractor_on == wanted.extractor_on
     })
-    and (if done >= 4 { progress.is_up_to_speed })
+    and (if done >= 4 { progress.waited >= goal.wait() })
     and (if done >= 5 {
       position.x == target.position.x and position.y == target.position.y
     })
@@ -30,8 +30,8 @@ spec fn is_ready_for(done: Int, progress: Progress, goal: Goal) -> Bool {
 
 proof fn step_is_safe(goal: Goal, all: [Step], done: Int, progress: Progress) {
   require goal.target.settings.can_move() and goal.target.position.z >= goal.surface
-  require steps(goal.target, goal.clearance) returns _
-  require all == steps(goal.target, goal.clearance)
+  require steps(goal.target, goal.clearance, goal.longest_wait) returns _
+  require all == steps(goal.target, goal.clearance, goal.longest_wait)
   require 0 <= done < all.size and is_ready_for(done, progress, goal)
   claim all.size == 14
   claim progress.after(all[done].block) returns next
@@ -41,8 +41,8 @@ proof fn step_is_safe(goal: Goal, all: [Step], done: Int, progress: Progress) {
 
 proof fn rest_is_safe(goal: Goal, all: [Step], done: Int, progress: Progress) {
   require goal.target.settings.can_move() and goal.target.position.z >= goal.surface
-  require steps(goal.target, goal.clearance) returns _
-  require all == steps(goal.target, goal.clearance)
+  require steps(goal.target, goal.clearance, goal.longest_wait) returns _
+  require all == steps(goal.target, goal.clearance, goal.longest_wait)
   require 0 <= done <= all.size and is_ready_for(done, progress, goal)
   decreases all.size - done
   claim goal.is_reached(progress, blocks_of(all)[done..])
@@ -58,10 +58,12 @@ pub proof fn is_safe_and_exact(stopped: Machine, goal: Goal) {
   require goal.target.settings.can_move() and goal.target.position.z >= goal.surface
   claim goal.is_reached(
     Progress { machine: stopped },
-    blocks_of(steps(goal.target, goal.clearance)),
+    blocks_of(steps(goal.target, goal.clearance, goal.longest_wait)),
   )
 
-  rest_is_safe(goal, steps(goal.target, goal.clearance), 0, Progress { machine: stopped })
+  rest_is_safe(goal, steps(goal.target, goal.clearance, goal.longest_wait), 0, Progress {
+    machine: stopped,
+  })
 }
 
 pub spec fn blocks_of(all: [Step]) -> [Block] { all.map(each_step => each_step.block) }
@@ -70,7 +72,7 @@ pub spec fn blocks_of(all: [Step]) -> [Block] { all.map(each_step => each_step.b
 pub proof fn is_safe_between_comments(goal: Goal) {
   require goal.target.settings.can_move() and goal.target.position.z >= goal.surface
 
-  spec all = blocks_of(steps(goal.target, goal.clearance))
+  spec all = blocks_of(steps(goal.target, goal.clearance, goal.longest_wait))
   claim every stopped: Machine {
     goal.is_reached(Progress { machine: stopped }, [Block {}] + all + [Block {}])
   } by {

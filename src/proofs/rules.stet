@@ -7,6 +7,7 @@ spec fn is_entry_at(slot: Entry?, job: [u8], line: Int) -> Bool {
     and entry.line.offset == start_of(job, line)
     and entry_machine(job, line) returns machine
     and entry.machine == machine
+    and entry.longest_wait == longest_wait_by(job, line - 1)
 }
 
 spec fn has_tracked(tracker: Tracker, job: [u8], count: Int) -> Bool {
@@ -15,6 +16,7 @@ spec fn has_tracked(tracker: Tracker, job: [u8], count: Int) -> Bool {
     and tracker.machine == machine
     and highest_by(job, count) returns highest
     and tracker.highest == highest
+    and tracker.longest_wait == longest_wait_by(job, count)
     and every back in 0..entries.remembered {
       if back < found.size {
         is_entry_at(tracker.entry(back), job, found[back])
@@ -45,9 +47,15 @@ pub proof fn is_met(request: Request, job: [u8], tracker: Tracker, entry: Entry,
   require plain_survey(job, request.line, request.surface) returns found and found == tracker
 
   spec clearance = request.clearance else tracker.highest
+  spec goal = Goal {
+    target: entry.machine,
+    clearance,
+    surface: tracker.surface,
+    longest_wait: entry.longest_wait,
+  }
 
   require tracker.entry(request.back) == entry and clearance > tracker.surface
-  require Goal { target: entry.machine, clearance, surface: tracker.surface }.is_met_by(opening)
+  require goal.is_met_by(opening)
 
   claim request.is_met_by(job, opening, entry.line.offset)
 
