@@ -113,6 +113,7 @@ spec fn Options.request(self) -> Request {
     back: @back,
     surface: @surface.units,
     clearance: if @clearance is some(height) { height.units } else { none },
+    may_pass_pause: @past_pause,
   }
 }
 
@@ -122,6 +123,13 @@ fn prepare(job: io.File, options: Options) -> Program {
   claim every contents: List<u8> {
     if succeeds and io.holds(job.name, contents) {
       options.request().is_met_by(contents, result.opening, result.rest_offset)
+    }
+  }
+
+  // Without --past-pause, nothing is repeated from before a pause that the machine had reached.
+  claim every contents: List<u8> {
+    if succeeds and io.holds(job.name, contents) and not options.past_pause {
+      rules.is_after_pauses(contents, result.rest_offset, options.line)
     }
   }
 
@@ -135,6 +143,13 @@ fn prepare(job: io.File, options: Options) -> Program {
     }
   }
 
+  // Every other refusal comes before a pause's, which names the latest.
+  claim every contents: List<u8> {
+    if io.holds(job.name, contents) and fails Refusal(:past_pause(pause)) {
+      options.request().is_only_barred_by(contents, pause)
+    }
+  }
+
   tracker = fail_if_touched(job, () => scan(job, options))
   prove every contents: List<u8> {
     if io.holds(job.name, contents) and options.request().is_possible(contents) {
@@ -144,12 +159,28 @@ fn prepare(job: io.File, options: Options) -> Program {
     rules.can_plan(options.request(), contents, tracker)
   }
 
+  prove every contents: List<u8> {
+    if io.holds(job.name, contents)
+        and restart.plan(
+          tracker,
+          options.back,
+          options.request().clearance,
+          options.past_pause,
+        ) fails :past_pause(pause) {
+      options.request().is_only_barred_by(contents, pause)
+    }
+  } by {
+    rules.can_plan(Request { ..options.request(), may_pass_pause: true }, contents, tracker)
+  }
+
   clearance = options.clearance.map(height => to_length(height))
   planned = restart.plan(tracker, options.back, clearance, options.past_pause)
   opening = planned.opening()
   prove every contents: List<u8> {
     if io.holds(job.name, contents) {
       options.request().is_met_by(contents, opening, planned.entry.line.offset)
+        and (options.past_pause
+          or rules.is_after_pauses(contents, planned.entry.line.offset, options.line))
     }
   } by {
     rules.is_met(options.request(), contents, tracker, planned.entry, opening)

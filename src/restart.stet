@@ -49,8 +49,9 @@ pub fn plan(
 ) -> Restart fails Refusal {
   claim succeeds
     == (tracker.entry(0) is not none
-      and tracker.entry(back) is not none
-      and (chosen_clearance else tracker.highest) > tracker.surface)
+      and tracker.entry(back) is some(entry)
+      and (chosen_clearance else tracker.highest) > tracker.surface
+      and (may_pass_pause or tracker.pause_since(entry) is none))
   claim if succeeds { result.clearance == (chosen_clearance else tracker.highest) }
   claim if succeeds {
     tracker.entry(back) == result.entry and result.surface == tracker.surface

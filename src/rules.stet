@@ -11,7 +11,13 @@ import ./survey { first_lines, plain_survey }
 
 part proofs/rules
 
-pub spec data Request { line: LineNumber, back: Back, surface: Length, clearance: Length? }
+pub spec data Request {
+  line: LineNumber,
+  back: Back,
+  surface: Length,
+  clearance: Length?,
+  may_pass_pause: Bool,
+}
 
 // Whether it's right to restart with `opening`, followed by the job's bytes from `rest_offset`.
 pub spec fn Request.is_met_by(self, job: [u8], opening: [u8], rest_offset: Int) -> Bool {
@@ -23,6 +29,8 @@ pub spec fn Request.is_met_by(self, job: [u8], opening: [u8], rest_offset: Int) 
 
   // The job goes on from the first byte of the entry that was asked for.
   rest_offset == start_of(job, line)
+    // It only goes back past a pause if that's allowed.
+    and @may_go_back_to(job, line)
     // The opening gets there safely, and travels above the wood.
     and clearance > @surface
     and Goal { target, clearance, surface: @surface, longest_wait }.is_met_by(opening)
@@ -32,10 +40,28 @@ pub spec fn Request.is_met_by(self, job: [u8], opening: [u8], rest_offset: Int) 
     and resumed == original
 }
 
-// Whether the job has the entry that was asked for, and the clearance is above the wood.
+// Whether the job has the entry that was asked for, no pause bars it, and the clearance is above
+// the wood.
 pub spec fn Request.is_possible(self, job: [u8]) -> Bool {
   highest = highest_by(job, @line) catch _ { return false }
-  @back < entry_lines(job, @line, @surface).size and (@clearance else highest) > @surface
+  line = entry_lines(job, @line, @surface).get(@back) else return false
+  @may_go_back_to(job, line) and (@clearance else highest) > @surface
+}
+
+spec fn Request.may_go_back_to(self, job: [u8], entry_line: Int) -> Bool {
+  @may_pass_pause or every line in entry_line..=@line { not pauses(job, line) }
+}
+
+// Whether the job's bytes from this offset on all come after each pause that the machine reached.
+pub spec fn is_after_pauses(job: [u8], offset: Int, reached: Int) -> Bool {
+  every line in 1..=reached {
+    if pauses(job, line) { offset >= start_of(job, line + 1) }
+  }
+}
+
+// Whether this is the latest pause, and allowing it would make the restart possible.
+pub spec fn Request.is_only_barred_by(self, job: [u8], pause: Int) -> Bool {
+  latest_pause_by(job, @line) == pause and Request { ..self, may_pass_pause: true }.is_possible(job)
 }
 
 spec fn after_line(before: Machine, job: [u8], line: Int) -> Machine fails Mistake {
@@ -54,6 +80,19 @@ spec fn highest_by(job: [u8], count: Int) -> Length fails Mistake {
   } else {
     max(highest_by(job, count - 1), after_lines(job, count).position.z)
   }
+}
+
+spec fn pauses(job: [u8], line: Int) -> Bool {
+  block_at(job, start_of(job, line)) returns block and block.stop is some(:pause)
+}
+
+// This is 0 if none of the first `count` lines has an M0.
+spec fn latest_pause_by(job: [u8], count: Int) -> Int {
+  claim result == 0 or (1 <= result <= count and pauses(job, result))
+  claim every line in result + 1..=count { not pauses(job, line) }
+
+  if count <= 0 { return 0 }
+  if pauses(job, count) { count } else { latest_pause_by(job, count - 1) }
 }
 
 // This is 0 unless the line has a G4.

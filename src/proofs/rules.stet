@@ -16,6 +16,7 @@ spec fn has_tracked(tracker: Tracker, job: [u8], count: Int) -> Bool {
     and tracker.machine == machine
     and highest_by(job, count) returns highest
     and tracker.highest == highest
+    and (tracker.latest_pause else 0) == latest_pause_by(job, count)
     and tracker.longest_wait == longest_wait_by(job, count)
     and every back in 0..entries.remembered {
       if back < found.size {
@@ -41,6 +42,13 @@ proof fn runs_again(job: [u8], line: Int, surface: Length) {
   claim after_line(entry_machine(job, line), job, line) == after_lines(job, line)
 }
 
+proof fn starts_in_order(job: [u8], last: Int) {
+  decreases last
+  claim every line in 1..=last { start_of(job, line) <= start_of(job, last) }
+
+  if last > 1 { starts_in_order(job, last - 1) }
+}
+
 // Any safe opening for the tracker's entry meets the request.
 pub proof fn is_met(request: Request, job: [u8], tracker: Tracker, entry: Entry, opening: [u8]) {
   require job.size <= Size.max_items()
@@ -55,24 +63,28 @@ pub proof fn is_met(request: Request, job: [u8], tracker: Tracker, entry: Entry,
   }
 
   require tracker.entry(request.back) == entry and clearance > tracker.surface
+  require request.may_pass_pause or tracker.pause_since(entry) is none
   require goal.is_met_by(opening)
 
   claim request.is_met_by(job, opening, entry.line.offset)
+  claim request.may_pass_pause or is_after_pauses(job, entry.line.offset, request.line)
 
   tracks_lines(job, request.line, request.line, request.surface)
   prove entry_lines(job, request.line, request.surface).get(request.back) == entry.line.number
   runs_again(job, entry.line.number, request.surface)
+  starts_in_order(job, entry.line.number)
 }
 
-// The tracker has all that a possible request needs.
+// The tracker shows whether a request is possible, and which pause is the latest.
 pub proof fn can_plan(request: Request, job: [u8], tracker: Tracker) {
   require job.size <= Size.max_items()
   require plain_survey(job, request.line, request.surface) returns found and found == tracker
-  claim if request.is_possible(job) {
-    tracker.entry(0) is not none
-      and tracker.entry(request.back) is not none
+  claim request.is_possible(job)
+    == (tracker.entry(0) is not none
+      and tracker.entry(request.back) is some(entry)
       and (request.clearance else tracker.highest) > tracker.surface
-  }
+      and (request.may_pass_pause or tracker.pause_since(entry) is none))
+  claim (tracker.latest_pause else 0) == latest_pause_by(job, request.line)
 
   tracks_lines(job, request.line, request.line, request.surface)
 }
