@@ -22,6 +22,24 @@ tail -n +2 job | cksum > expected
 tail -n +17 saved | cksum | cmp - expected
 rm saved
 
+# A pause and a wait are remembered from any distance back, and through any number of entries.
+{
+  printf 'G4 P30\nZ5\n'
+  yes "$(printf 'Z-1\nZ5')" | head -n 1000000
+  echo 'M0'
+  yes 'G4 P60' | head -n 1000000
+} > job
+code=0
+"$PROGRAM" job 2000003 > out 2> err || code=$?
+[ "$code" = 1 ]
+[ ! -s out ]
+grep -qF 'past the pause at line 1000003,' err
+"$PROGRAM" job 2000003 --list > out
+[ "$(grep -c ', before the pause at line 1000003$' out)" = 16 ]
+"$PROGRAM" job 2000003 --past-pause > out
+grep -qF '(Restart from line 1000001)' out
+grep -qF 'G4 P30 ' out
+
 {
   printf 'Z5 ('
   head -c 64000000 /dev/zero
