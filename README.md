@@ -60,6 +60,15 @@ a file that can't be read or written. If a pipe closes while a program is printe
 `--out` saves the whole program to a file, or nothing. If you print it or send it to a pipe instead,
 only use it if the exit code is 0.
 
+**Take care:**
+
+- A tool that's parked above clearance height first comes straight down to it, at rapid speed, even
+  over a taller clamp.
+- A CR with no LF doesn't end a line. If your editor or your machine ends one there, its line numbers
+  differ from the command's.
+- `> JOB` makes the shell empty the job before the command can refuse, so `--out` is the safe way to
+  save.
+
 A job of ten million lines (273 MB) takes about 0.6 seconds, and about 1 MB of memory.
 
 ## The machine language
