@@ -113,7 +113,11 @@ src/safety.stet state the rules for a restart.
 - Reading whole words at once gives the same words and the same mistakes as reading single bytes.
   Both read a number such as `-12.345` exactly.
 - The job goes on from the first byte of the latest entry point, or of the one that `--back` names.
-  Choosing it only fails if there's no such entry, or the clearance isn't above the surface.
+  Choosing it only fails if there's no such entry, the clearance isn't above the surface, or it goes
+  back past a pause without `--past-pause`.
+- Without that flag, no line from the entry's through the requested one has an `M0`, so the job goes
+  on from after every pause that the machine had reached. A refusal for a pause is for the latest
+  one, and only comes if the restart is possible with the flag.
 - The opening's text reads back as the steps that were meant. From any state that the machine was
   stopped in:
   - The tool only moves sideways, or has its bit changed, at clearance height or above.
@@ -121,8 +125,9 @@ src/safety.stet state the rules for a restart.
   - No step ends above clearance height, or above the entry's start if that's higher.
   - The spindle isn't started until the bit has been changed.
   - The tool only comes down below clearance height once the new bit is loaded, the spindle and the
-    extractor are restored, and the spindle has had 5 seconds. It comes down no faster than the
-    entry's own move.
+    extractor are restored, and the spindle has had 5 seconds, or the longest single `G4` before the
+    entry's line if that's longer. No step waits longer than that.
+  - It comes down below clearance height no faster than the entry's own move.
   - The position and every setting end up as the entry has them, and the entry's line then leaves
     the machine exactly as it did in the original.
 - A restart or a list is only saved or printed after a check that it isn't going to the job.
@@ -134,10 +139,12 @@ src/safety.stet state the rules for a restart.
 - That the picture of the language matches the table above, including comments, lower case, what
   counts as a mistake, and numbers such as `+1` or `.5`. The tests restart generated jobs from every
   line, with `--clearance` and `--back` too, and compare each move with the original's on a separate,
-  plain model of the router. They also plant each kind of mistake, and endings.
+  plain model of the router. That model also checks the spindle's wait, and which restarts need
+  `--past-pause`. The tests plant each kind of mistake too, and endings.
 - Sending the opening to the output, and then each piece of the rest. It's proved that the rest is
   read from the right byte, with no limit on its length.
-- The command line, `--list`, the messages and the exit codes, and that a refusal writes no program.
+- The command line, `--list` and the pauses that it names, the messages and the exit codes, and that
+  a refusal writes no program.
 - That messages aren't written into the job, once the command line has been understood.
 - That a saved restart is whole or isn't there, even if the power is cut.
 - That the whole command's memory stays small. A test scans and copies a 6 MB job under a cap of 1 MB.
