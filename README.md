@@ -53,7 +53,8 @@ that needs the flag ends with the latest such pause, as in `, before the pause a
 
 The preamble gives the spindle as long as the longest single `G4` before the entry's line, and never
 less than 5 seconds. The command can't tell what a wait was for, so a long one for another purpose
-lengthens this one too.
+lengthens this one too. From the entry's line on, the job is copied as it is, so if it starts the
+spindle or changes the bit there, no wait is added.
 
 It exits with 1 if the job can't be restarted from that line, and with 2 for a wrong command line or
 a file that can't be read or written. If a pipe closes while a program is printed, it ends with 141.
