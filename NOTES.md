@@ -5,19 +5,21 @@ None.
 
 ## Rules that must always hold
 1. No cut is skipped, and no more is repeated than has to be: the restart is the latest entry point
-   at or before the line that I asked for.
-2. The tool rises to clearance height before any sideways travel, and the preamble never takes it
-   into the wood, whatever settings the stopped job left in the machine. The bit is only changed at
-   that height.
+   at or before the line that I asked for, or with `--in-cut` the latest cut.
+2. The tool rises to clearance height before any sideways travel, whatever settings the stopped job
+   left in the machine. The bit is only changed at that height.
 3. From the restart on, every move reaches exactly the same coordinates at the same speed as in the
-   original, with the same bit, spindle and extractor.
+   original, with the same bit, spindle and extractor. My plunge feed never lingers into the job.
 4. If the command can't be sure of a restart, it says why and writes no program.
 5. My original job is never changed, and a saved restart is never half written.
 6. A job of any size is scanned in the same small amount of memory.
 7. Unless I give `--past-pause`, no restart repeats a cut from before a pause that the machine had
-   reached. An M0 on the entry's line counts, and so does one on the requested line.
+   reached. An M0 on the chosen line counts, and so does one on the requested line.
 8. The new bit never comes down below clearance height until the spindle has had 5 seconds, or the
-   job's longest wait before that entry if that's longer.
+   job's longest wait before the chosen line if that's longer.
+9. The preamble only takes the new bit into the wood with `--in-cut`. It then goes straight down
+   from clearance height, turning and up to speed, no faster than my plunge feed, and stops exactly
+   where the original had the tool before the chosen line.
 
 ## Other rules that a user would notice
 - The machine language is the one in README.md, and no real controller's. A job starts at X0 Y0 Z0
@@ -27,11 +29,17 @@ None.
 - The clearance height is the highest that the job has taken the tool up to the requested line,
   unless `--clearance` gives one.
 - The requested line is a line of the file, counted from 1, and not an `N` label.
-- The last 16 entry points can be listed and chosen from.
+- The last 16 entry points, or with `--in-cut` the last 16 cuts, can be listed and chosen from.
+- A line holds a move if it has X, Y, Z, I or J, and no G10, G52 or G92. So a full circle can be a
+  cut, and so can a move to where the tool already is.
+- With `--in-cut`, too large a `--back` gets the same message as it does for entry points.
 - The first move goes straight to clearance height, so a tool that's parked higher comes down to it
   at rapid speed, even over a taller clamp.
-- The tool comes down to the entry at the entry move's speed, which is rapid only if that move is.
-  Before a fast, shallow ramp, that can be far faster than the job itself came down to the surface.
+- Without `--plunge`, the tool comes down to the entry at the entry move's speed, which is rapid
+  only if that move is. Before a fast, shallow ramp, that can be far faster than the job itself came
+  down to the surface.
+- The spindle that has to be turning in a cut is the one that the chosen move has, so an M3, M5, M6
+  or S on that line counts. A cut that fails this is refused, and no earlier one is tried.
 - A CR with no LF is a space, or part of a comment, and doesn't end a line.
 - The lines after the requested one aren't checked. They're copied byte for byte, mistakes and all.
 - If the entry starts above the given clearance, the tool travels at the entry's height instead.
@@ -42,7 +50,7 @@ None.
   `--list` both name the latest pause.
 - A line past the end of the file, or past M2 or M30, is refused, since the machine never ran it.
 - An arc's end isn't checked against its centre.
-- `--list` takes no notice of `--back`, `--clearance` or `--past-pause`.
+- `--list` takes no notice of `--back`, `--clearance`, `--past-pause` or a valid `--plunge`.
 - The job has to be a regular file, and not a pipe. If it changes during a run, the run fails.
   Renaming it, replacing it or changing its permissions counts as a change.
 - Neither `--out` nor the output that's printed can go to the job itself, as with `>> JOB`. If
