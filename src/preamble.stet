@@ -5,7 +5,7 @@
 import ./blocks { Block, Fixture, fixture_count }
 import ./lines { blocks_in, is_comment, is_one_line, joins_lines, skips_spaces }
 import ./machine { Machine, Settings }
-import ./numbers { Amount, Length, one }
+import ./numbers { Amount, one }
 import ./safety { Goal, Progress }
 
 part proofs/preamble
@@ -15,22 +15,22 @@ const min_spin_up_seconds: Amount = 5 * one
 // A line of the preamble, with a comment for the person at the machine.
 pub data Step { block: Block, comment: Text }
 
-pub fn steps(target: Machine, clearance: Length, longest_wait: Amount) -> List<Step> {
+pub fn steps(goal: Goal) -> List<Step> {
   claim every each_step in result { is_comment(each_step.comment) }
 
-  var all = approach(target, clearance, longest_wait)
-  all.append(restore(target.settings))
+  var all = approach(goal)
+  all.append(restore(goal.target.settings))
   all
 }
 
-fn approach(target: Machine, clearance: Length, longest_wait: Amount) -> List<Step> {
-  Machine { position, settings } = target
+fn approach(goal: Goal) -> List<Step> {
+  Machine { position, settings } = goal.target
 
   // An entry that starts above the clearance height is approached from its own height.
-  height = max(clearance, position.z)
+  height = max(goal.clearance, position.z)
 
   // Any of the job's waits may have been for the spindle.
-  spin_up_seconds = max(min_spin_up_seconds, longest_wait)
+  spin_up_seconds = max(min_spin_up_seconds, goal.longest_wait)
 
   // The tool comes down at the speed of the entry's own move.
   descent: blocks.Motion = if settings.motion == :rapid { :rapid } else { :straight }
@@ -99,11 +99,11 @@ fn restore_origin(settings: Settings, fixture: Fixture) -> Step {
 fn step(take comment: Text, block: Block) -> Step { Step { block, comment } }
 
 // Writes the steps as lines of a job.
-pub fn text(target: Machine, clearance: Length, longest_wait: Amount) -> Text {
+pub fn text(goal: Goal) -> Text {
   // The scanner reads the lines back as exactly the steps' blocks.
-  claim blocks_in(result) == blocks_of(steps(target, clearance, longest_wait))
+  claim blocks_in(result) == blocks_of(steps(goal))
 
-  all = steps(target, clearance, longest_wait)
+  all = steps(goal)
   var written = ""
   for at, each_step in all {
     // Each line so far reads back as its step.

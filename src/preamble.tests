@@ -1,4 +1,5 @@
 import ./machine { Point }
+import ./numbers { Length }
 import ./scanner { Scanner }
 
 // Runs the text on the machine, and returns where the tool is after each line.
@@ -20,7 +21,7 @@ test "a preamble, worked by hand" {
     edit target,
     "T2 M6\nT3 S18000 M3 M8\nG20 G10 P2 X4 Y8\nG52 Z-0.125\nG55 X1 Y1 Z0.25\nG91 G2 F40",
   )
-  expect text(target, 20 * one, longest_wait: 0) == """
+  expect text(Goal { target, clearance: 20 * one, surface: 0, longest_wait: 0 }) == """
     G21 G53 G0 Z20                  (rise to clearance height)
     T2 M6                           (load and measure the new bit)
     S18000 M3 M8                    (restore the spindle and the extractor)
@@ -43,6 +44,7 @@ test "the text takes any stopped machine up, across and down to the target" (
   stopped: Machine,
   wanted: Machine,
   clearance: Length,
+  surface: Length,
   longest_wait: Amount,
 ) {
   // An entry has just moved, so if it cuts, it has a feed.
@@ -50,7 +52,7 @@ test "the text takes any stopped machine up, across and down to the target" (
   if target.settings.feed == 0 { target.settings.motion = :rapid }
 
   var machine = stopped
-  var path = run_text(edit machine, text(target, clearance, longest_wait))
+  var path = run_text(edit machine, text(Goal { target, clearance, surface, longest_wait }))
   expect machine == target
 
   height = max(clearance, target.position.z)

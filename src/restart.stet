@@ -15,7 +15,7 @@ pub type Restart {
   claim @clearance > @surface and @entry.machine.position.z >= @surface
   claim @entry.machine.settings.can_move()
 
-pub spec fn Restart.goal(self) -> Goal {
+pub fn Restart.goal(self) -> Goal {
   Goal {
     target: @entry.machine,
     clearance: @clearance,
@@ -97,7 +97,7 @@ pub fn Restart.opening(self) -> Text {
 
   line = @entry.line.number
   heading = comment_line("Restart from line {line}")
-  steps = preamble.text(@entry.machine, @clearance, @entry.longest_wait)
+  steps = preamble.text(@goal())
   handover = comment_line("The job goes on from its line {line}")
   proof {
     // The text is a comment, then the steps, and then another comment.

@@ -1,5 +1,6 @@
-// What it means for some lines to take a stopped machine safely to an entry point. This is only for
-// claims. It names the harms, and doesn't say which lines a preamble should have.
+// What it means for some lines to take a stopped machine safely to an entry point. Apart from a
+// Goal's fields, this is only for claims. It names the harms, and doesn't say which lines a
+// preamble should have.
 import ./blocks { Block }
 import ./lines { blocks_in }
 import ./machine { Machine }
@@ -42,7 +43,7 @@ spec fn is_no_faster(machine: Machine, target: Machine) -> Bool {
 }
 
 // Where a restart is going, and what it has to respect on the way.
-pub spec data Goal { target: Machine, clearance: Length, surface: Length, longest_wait: Amount }
+pub data Goal { target: Machine, clearance: Length, surface: Length, longest_wait: Amount }
 
 // The spindle needs 5 seconds, or the job's longest wait before the entry if that's longer.
 pub spec fn Goal.wait(self) -> Int { max(5 * one, @longest_wait) }

@@ -30,8 +30,8 @@ spec fn is_ready_for(done: Int, progress: Progress, goal: Goal) -> Bool {
 
 proof fn step_is_safe(goal: Goal, all: [Step], done: Int, progress: Progress) {
   require goal.target.settings.can_move() and goal.target.position.z >= goal.surface
-  require steps(goal.target, goal.clearance, goal.longest_wait) returns _
-  require all == steps(goal.target, goal.clearance, goal.longest_wait)
+  require steps(goal) returns _
+  require all == steps(goal)
   require 0 <= done < all.size and is_ready_for(done, progress, goal)
   claim all.size == 14
   claim progress.after(all[done].block) returns next
@@ -41,8 +41,8 @@ proof fn step_is_safe(goal: Goal, all: [Step], done: Int, progress: Progress) {
 
 proof fn rest_is_safe(goal: Goal, all: [Step], done: Int, progress: Progress) {
   require goal.target.settings.can_move() and goal.target.position.z >= goal.surface
-  require steps(goal.target, goal.clearance, goal.longest_wait) returns _
-  require all == steps(goal.target, goal.clearance, goal.longest_wait)
+  require steps(goal) returns _
+  require all == steps(goal)
   require 0 <= done <= all.size and is_ready_for(done, progress, goal)
   decreases all.size - done
   claim goal.is_reached(progress, blocks_of(all)[done..])
@@ -56,14 +56,9 @@ proof fn rest_is_safe(goal: Goal, all: [Step], done: Int, progress: Progress) {
 // Whatever state the machine was stopped in, the steps take it safely to the target.
 pub proof fn is_safe_and_exact(stopped: Machine, goal: Goal) {
   require goal.target.settings.can_move() and goal.target.position.z >= goal.surface
-  claim goal.is_reached(
-    Progress { machine: stopped },
-    blocks_of(steps(goal.target, goal.clearance, goal.longest_wait)),
-  )
+  claim goal.is_reached(Progress { machine: stopped }, blocks_of(steps(goal)))
 
-  rest_is_safe(goal, steps(goal.target, goal.clearance, goal.longest_wait), 0, Progress {
-    machine: stopped,
-  })
+  rest_is_safe(goal, steps(goal), 0, Progress { machine: stopped })
 }
 
 pub spec fn blocks_of(all: [Step]) -> [Block] { all.map(each_step => each_step.block) }
@@ -72,7 +67,7 @@ pub spec fn blocks_of(all: [Step]) -> [Block] { all.map(each_step => each_step.b
 pub proof fn is_safe_between_comments(goal: Goal) {
   require goal.target.settings.can_move() and goal.target.position.z >= goal.surface
 
-  spec all = blocks_of(steps(goal.target, goal.clearance, goal.longest_wait))
+  spec all = blocks_of(steps(goal))
   claim every stopped: Machine {
     goal.is_reached(Progress { machine: stopped }, [Block {}] + all + [Block {}])
   } by {
