@@ -7,8 +7,8 @@ import io
 import system
 import tasks
 import ./entries { Back, LineNumber, Tracker }
-import ./numbers { Length }
-import ./restart { Refusal }
+import ./numbers { Feed, Length }
+import ./restart { Refusal, Restart }
 import ./rules { Request }
 import ./survey { BadJob, Survey, plain_survey }
 
@@ -32,6 +32,7 @@ spec fn is_known_not_to_be_job(place: Path) -> Bool {
 }
 
 type Height = Decimal(6) where -1_000_000_000 < it < 1_000_000_000
+type Speed = Decimal(6) where 0 < it < 1_000_000_000
 
 // Writes a program that picks up a router job from where its bit broke.
 data Options {
@@ -42,6 +43,7 @@ data Options {
   back: Back = 0,       // restart this many entry points before the latest
   past_pause: Bool,     // allow going back past an M0, once the work is as it was before it
   clearance: Height?,   // the Z to travel at (default: the highest that the job has been)
+  plunge: Speed?,       // come down no faster than this many millimetres a minute
   surface: Height = 0,  // the Z of the top of the wood
 } where not list or out is none, "--list prints, so it can't go with --out"
 
@@ -50,10 +52,13 @@ Options is cli.Cli {
   line as "LINE",
   out as "-o --out FILE",
   clearance as "--clearance MM",
+  plunge as "--plunge FEED",
   surface as "--surface MM"
 }
 
 fn to_length(height: Height) -> Length { height.units }
+
+fn Options.plunge_feed(self) -> Feed? { (try @plunge).units }
 
 // This is longer than one step of the clock that gives files their times, except on a FAT disk.
 const disk_tick = 20ms
@@ -117,6 +122,11 @@ spec fn Options.request(self) -> Request {
   }
 }
 
+fn Options.plan(self, tracker: Tracker) -> Restart {
+  clearance = @clearance.map(height => to_length(height))
+  restart.plan(tracker, @back, clearance, @past_pause, @plunge_feed())
+}
+
 fn prepare(job: io.File, options: Options) -> Program {
   // If the file doesn't change meanwhile, the program keeps the rules for what it holds.
   claim never uses files except [files.read]
@@ -153,28 +163,21 @@ fn prepare(job: io.File, options: Options) -> Program {
   tracker = fail_if_touched(job, () => scan(job, options))
   prove every contents: List<u8> {
     if io.holds(job.name, contents) and options.request().is_possible(contents) {
-      restart.plan(tracker, options.back, options.request().clearance, options.past_pause) returns _
+      options.plan(tracker) returns _
     }
   } by {
     rules.can_plan(options.request(), contents, tracker)
   }
 
   prove every contents: List<u8> {
-    if io.holds(job.name, contents)
-        and restart.plan(
-          tracker,
-          options.back,
-          options.request().clearance,
-          options.past_pause,
-        ) fails :past_pause(pause) {
+    if io.holds(job.name, contents) and options.plan(tracker) fails :past_pause(pause) {
       options.request().is_only_barred_by(contents, pause)
     }
   } by {
     rules.can_plan(Request { ..options.request(), may_pass_pause: true }, contents, tracker)
   }
 
-  clearance = options.clearance.map(height => to_length(height))
-  planned = restart.plan(tracker, options.back, clearance, options.past_pause)
+  planned = options.plan(tracker)
   opening = planned.opening()
   prove every contents: List<u8> {
     if io.holds(job.name, contents) {

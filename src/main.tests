@@ -359,6 +359,76 @@ test "any G4 of over 5 seconds lengthens the wait, and nothing else does" with s
   })
 }
 
+const fast_ramp = """
+  S18000 M3
+  G0 Z15
+  X10 Y10
+  G1 Z0 F200
+  F6000
+  X110 Z-3
+  X300
+  G0 Z15
+  M2
+
+  """
+
+test "--plunge slows the way down to a fast ramp, and the job gets its feed back" with scenarios {
+  with_tool(() => {
+    write_file("job", fast_ramp)
+    expect run_command("job 7 --plunge 250") == printed("""
+      (Restart from line 6)
+      G21 G53 G0 Z15                  (rise to clearance height)
+      T1 M6                           (load and measure the new bit)
+      S18000 M3 M9                    (restore the spindle and the extractor)
+      G4 P5                           (let the spindle reach its speed)
+      G53 G0 X10 Y10                  (travel to the entry point)
+      G53 G1 Z0 F250                  (come down to where the entry starts)
+      F6000                           (restore the feed)
+      {zero_offsets}
+      G21 G90 G54 G1 T1               (restore the modes and the next bit)
+      (The job goes on from its line 6)
+      X110 Z-3
+      X300
+      G0 Z15
+      M2
+
+      """)
+  })
+}
+
+test "the plunge is a G1 in millimetres, at FEED or a cutting move's slower feed" with scenarios {
+  with_tool(() => {
+    (entry, plunge, restored) = each(
+      ("G1 Z-1 F100.000001", "F100", "F100.000001"),
+      ("G1 Z-1 F100", "F100", "F100"),
+      ("G2 Z-1 I1 F99.999999", "F99.999999", "F99.999999"),
+      ("G20 G1 Z-1 F4", "F100", "F101.6"),
+      ("G20 G1 Z-1 F3", "F76.2", "F76.2"),
+      ("G0 Z-1 F20", "F100", "F20"),
+      ("G0 Z-1", "F100", "F0"),
+    )
+    write_file("job", "Z5\nZ1\n{entry}\n")
+    lines = run_command("job 3 --plunge 100").stdout.lines()
+    expect lines[6].starts_with("G53 G1 Z1 {plunge} ") and lines[7].starts_with("{restored} ")
+  })
+}
+
+test "a plunge feed has to be above 0, and written as a clearance is" with scenarios {
+  with_tool(() => {
+    flag = each("", " --list")
+    for feed in ["0", "-1", "0.0000001", "1000000000", "fast"] {
+      result = run_command("panel 12 --plunge {feed}{flag}")
+      expect result.exit_code == 2 and result.stdout == "" and result.stderr.contains("--plunge")
+    }
+
+    for feed in ["0.000001", "999999999.999999"] {
+      expect run_command("panel 12 --plunge {feed}{flag}").exit_code == 0
+    }
+
+    expect run_command("panel 12 --list --plunge 5") == run_command("panel 12 --list")
+  })
+}
+
 test "the rest of the job is copied byte for byte" with scenarios {
   with_tool(() => {
     write_file("odd", "Z5\r\nz-1 (é)\r\n\r\nnot a line of any job")
@@ -517,13 +587,14 @@ test "whenever the job is edited, a run gives one version's answer or fails" wit
   })
 }
 
-// What's asked of the command. The heights are in whole millimetres.
-data Asked { line: Int, surface: Int, clearance: Int? = none, back: Int = 0 }
+// What's asked of the command. The heights and the feed are in whole millimetres.
+data Asked { line: Int, surface: Int, clearance: Int? = none, back: Int = 0, plunge: Int? = none }
 
 fn Asked.arguments(self) -> Text {
   var arguments = "job {@line} --surface {@surface}"
   if @clearance is some(height) { arguments.add(" --clearance {height}") }
   if @back > 0 { arguments.add(" --back {@back}") }
+  if @plunge is some(feed) { arguments.add(" --plunge {feed}") }
   arguments
 }
 
@@ -556,7 +627,7 @@ fn check_restart(job: [Text], asked: Asked, take stopped: Router) {
     return
   }
 
-  (entry, plunge) = entries[asked.back]
+  (entry, chosen) = entries[asked.back]
   if job[entry..asked.line].find_last_where(line => model.pauses(line)) is some(distance) {
     expect without_flag == refused_for_pause(entry + distance + 1)
   } else {
@@ -573,12 +644,20 @@ fn check_restart(job: [Text], asked: Asked, take stopped: Router) {
   expect opening.filter_map(line => model.wait_of(line)) == [max(longest_wait, 5_000_000)]
 
   var router = stopped
-  height = max(clearance, plunge.from[2])
+  height = max(clearance, chosen.from[2])
   approach = router.run(opening)
   expect approach[0].to[2] == height
   for move in approach {
     expect move.to[2] >= surface and move.motion is "G0" | "G1"
     if move.from[..2] != move.to[..2] { expect move.from[2] == height and move.to[2] == height }
+  }
+
+  descent = approach.last() else panic("a preamble moves the tool")
+  expect descent.from[2] == height and descent.to == chosen.from
+  if asked.plunge is some(feed) {
+    is_own_slower = chosen.motion != "G0" and chosen.feed < feed * millimetre
+    expect descent.motion == "G1"
+    expect descent.feed == if is_own_slower { chosen.feed } else { feed * millimetre }
   }
 
   var uninterrupted = Router()
@@ -600,7 +679,12 @@ fn check_every_line(seed: u64, surface: SampleSurface) {
     // These are below, at and above the surface, and below and above the start of an entry.
     clearances: List<Int?> = [none, -1, 0, 1, 2, 30, 500]
     clearance = clearances[rng.below(clearances.size)]
-    check_restart(job, Asked { line, surface, clearance, back: rng.below(3) }, stopped)
+    asked = Asked { line, surface, clearance, back: rng.below(3) }
+    check_restart(job, asked, stopped)
+
+    // These are below, among and above the job's own feeds.
+    plunge = [1, 100, 762, 99_999][rng.below(4)]
+    check_restart(job, Asked { ..asked, plunge }, stopped)
   }
 }
 

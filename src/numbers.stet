@@ -14,6 +14,9 @@ pub type Number = Int where -limit < it < limit
 // A number that can't be negative, such as a feed.
 pub type Amount = Number where it >= 0
 
+// A feed that can cut, in nanometres a minute.
+pub type Feed = Amount where it > 0
+
 // A length in nanometres. Those are millionths of a millimetre, so every Length can be written in a
 // job.
 pub type Length = Number

@@ -2,10 +2,10 @@
 //
 // Every move is a G53 in millimetres, so it doesn't depend on the offsets or modes that the stopped
 // job left behind. The job's own are restored last.
-import ./blocks { Block, Fixture, fixture_count }
+import ./blocks { Block, Fixture, Motion, fixture_count }
 import ./lines { blocks_in, is_comment, is_one_line, joins_lines, skips_spaces }
 import ./machine { Machine, Settings }
-import ./numbers { Amount, one }
+import ./numbers { Amount, Feed, one }
 import ./safety { Goal, Progress }
 
 part proofs/preamble
@@ -19,6 +19,10 @@ pub fn steps(goal: Goal) -> List<Step> {
   claim every each_step in result { is_comment(each_step.comment) }
 
   var all = approach(goal)
+  if goal.plunge_feed is not none {
+    all.push(step("restore the feed", Block { feed: goal.target.settings.feed }))
+  }
+
   all.append(restore(goal.target.settings))
   all
 }
@@ -32,8 +36,7 @@ fn approach(goal: Goal) -> List<Step> {
   // Any of the job's waits may have been for the spindle.
   spin_up_seconds = max(min_spin_up_seconds, goal.longest_wait)
 
-  // The tool comes down at the speed of the entry's own move.
-  descent: blocks.Motion = if settings.motion == :rapid { :rapid } else { :straight }
+  (motion, feed) = descent_speed(settings, goal.plunge_feed)
   [
     step("rise to clearance height", Block {
       units: :millimetres,
@@ -56,14 +59,21 @@ fn approach(goal: Goal) -> List<Step> {
     }),
     step("come down to where the entry starts", Block {
       action: :table_move,
-      motion: descent,
+      motion,
       z: position.z,
-      feed: settings.feed,
+      feed,
     }),
   ]
 }
 
-// The units come last, since the offsets are written in millimetres.
+// The tool comes down at the speed of the entry's own move, or at the plunge feed if that's slower.
+fn descent_speed(settings: Settings, plunge_feed: Feed?) -> (Motion, Amount) {
+  is_rapid = settings.motion == :rapid
+  limit = plunge_feed else return (if is_rapid { :rapid } else { :straight }, settings.feed)
+  (:straight, if is_rapid { limit } else { min(limit, settings.feed) })
+}
+
+// The units come last, since the feed and the offsets are written in millimetres.
 fn restore(settings: Settings) -> List<Step> {
   var all = List.filled_by(fixture_count, fixture => restore_origin(settings, fixture))
   shift = settings.shift

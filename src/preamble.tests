@@ -46,13 +46,15 @@ test "the text takes any stopped machine up, across and down to the target" (
   clearance: Length,
   surface: Length,
   longest_wait: Amount,
+  plunge_feed: Feed?,
 ) {
   // An entry has just moved, so if it cuts, it has a feed.
   var target = wanted
   if target.settings.feed == 0 { target.settings.motion = :rapid }
 
   var machine = stopped
-  var path = run_text(edit machine, text(Goal { target, clearance, surface, longest_wait }))
+  goal = Goal { target, clearance, surface, longest_wait, plunge_feed }
+  var path = run_text(edit machine, text(goal))
   expect machine == target
 
   height = max(clearance, target.position.z)

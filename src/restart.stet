@@ -2,7 +2,7 @@
 import ./blocks { Block }
 import ./entries { Back, Entry, LineNumber, Tracker }
 import ./lines { blocks_in, is_comment, is_one_line, joins_lines }
-import ./numbers { Length, format }
+import ./numbers { Feed, Length, format }
 import ./preamble
 import ./safety { Goal }
 
@@ -10,6 +10,7 @@ pub type Restart {
   pub readonly entry: Entry,
   pub readonly clearance: Length,
   pub readonly surface: Length,
+  pub readonly plunge_feed: Feed?,
 }
   // The tool travels above the wood, to an entry that starts outside it and has a feed if it cuts.
   claim @clearance > @surface and @entry.machine.position.z >= @surface
@@ -21,6 +22,7 @@ pub fn Restart.goal(self) -> Goal {
     clearance: @clearance,
     surface: @surface,
     longest_wait: @entry.longest_wait,
+    plunge_feed: @plunge_feed,
   }
 }
 
@@ -46,6 +48,7 @@ pub fn plan(
   back: Back,
   chosen_clearance: Length?,
   may_pass_pause: Bool,
+  plunge_feed: Feed?,
 ) -> Restart fails Refusal {
   claim succeeds
     == (tracker.entry(0) is not none
@@ -67,7 +70,7 @@ pub fn plan(
   clearance = chosen_clearance else tracker.highest
   if clearance <= tracker.surface { fail :no_clearance }
   if not may_pass_pause and tracker.pause_since(entry) is some(line) { fail :past_pause(line) }
-  Restart { entry, clearance, surface: tracker.surface }
+  Restart { entry, clearance, surface: tracker.surface, plunge_feed }
 }
 
 // Returns a line for each entry that a restart could use, with the latest first.

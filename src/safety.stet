@@ -5,7 +5,7 @@ import ./blocks { Block }
 import ./lines { blocks_in }
 import ./machine { Machine }
 import ./mistakes { Mistake }
-import ./numbers { Amount, Length, one }
+import ./numbers { Amount, Feed, Length, one }
 
 // The machine partway through the lines, with what it doesn't itself remember.
 pub spec data Progress {
@@ -43,7 +43,13 @@ spec fn is_no_faster(machine: Machine, target: Machine) -> Bool {
 }
 
 // Where a restart is going, and what it has to respect on the way.
-pub data Goal { target: Machine, clearance: Length, surface: Length, longest_wait: Amount }
+pub data Goal {
+  target: Machine,
+  clearance: Length,
+  surface: Length,
+  longest_wait: Amount,
+  plunge_feed: Feed? = none,
+}
 
 // The spindle needs 5 seconds, or the job's longest wait before the entry if that's longer.
 pub spec fn Goal.wait(self) -> Int { max(5 * one, @longest_wait) }
