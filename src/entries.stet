@@ -1,6 +1,6 @@
-// Follows the tool through a job, and remembers where it entered the wood.
+// Follows the tool through a job, and remembers the latest lines that it could restart from.
 import ./blocks { Block }
-import ./machine { Machine }
+import ./machine { Machine, holds_move }
 import ./mistakes { Mistake }
 import ./numbers { Amount, Length }
 
@@ -16,7 +16,8 @@ pub type LineNumber = Size where it >= 1
 // A line of the job, with the offset of its first byte.
 pub data Line { number: LineNumber, offset: Size }
 
-// A line whose move begins at or above the wood's surface, and ends below it.
+// A line that a restart can begin with. That's an entry point, whose move begins at or above the
+// wood's surface and ends below it, or with --in-cut any cut.
 pub data Entry {
   line: Line,
 
@@ -30,6 +31,7 @@ pub data Entry {
 
 pub type Tracker {
   pub readonly surface: Length,
+  pub readonly in_cut: Bool,  // Whether every cut is an entry, or only each entry point.
   pub readonly machine: Machine = Machine {},
   pub readonly highest: Length = 0,
   pub readonly latest_pause: LineNumber? = none,
@@ -39,19 +41,22 @@ pub type Tracker {
   recent: [Entry?; remembered] = [none; remembered],
   newest: Back = 0,
 }
-  // No entry starts in the wood, or cuts without a feed.
+  // No entry starts in the wood unless that was asked for, or cuts without a feed.
   claim every slot in @recent {
     if slot is some(entry) {
-      entry.machine.position.z >= @surface and entry.machine.settings.can_move()
+      (@in_cut or entry.machine.position.z >= @surface) and entry.machine.settings.can_move()
     }
   }
 
-pub fn Tracker.new(surface: Length) -> Tracker { Tracker { surface } }
+pub fn Tracker.new(surface: Length, in_cut: Bool) -> Tracker { Tracker { surface, in_cut } }
 
 pub fn Tracker.run(edit self, block: Block, line: Line) fails Mistake {
-  // A line that takes the tool into the wood becomes the latest entry, and no other line does.
+  // A line that takes the tool into the wood becomes the latest entry. With `in_cut`, so does each
+  // later move that ends there. No other line does.
   claim if succeeds {
-    if old @machine.position.z >= @surface and @machine.position.z < @surface {
+    if @machine.position.z < @surface
+        and (old @machine.position.z >= @surface
+          or (@in_cut and holds_move(block) and (old self).entry(0) is not none)) {
       @entry(0) == Entry {
         line,
         machine: Machine { position: old @machine.position, settings: @machine.settings },
@@ -62,14 +67,14 @@ pub fn Tracker.run(edit self, block: Block, line: Line) fails Mistake {
     }
   }
 
-  claim @surface == old @surface
+  claim @surface == old @surface and @in_cut == old @in_cut
   claim if succeeds { @highest == max(old @highest, @machine.position.z) }
 
   start = @machine.position
   @machine.run(block)
   @highest = max(@highest, @machine.position.z)
   if block.stop is some(:pause) { @latest_pause = line.number }
-  if start.z >= @surface and @machine.position.z < @surface {
+  if @machine.position.z < @surface and (start.z >= @surface or @goes_on_cutting(block)) {
     @newest = (@newest + 1) % remembered
     @recent[@newest] = Entry {
       line,
@@ -83,7 +88,12 @@ pub fn Tracker.run(edit self, block: Block, line: Line) fails Mistake {
   }
 }
 
-// Returns none if the tool hasn't entered the wood that many times.
+// A job may start below the surface, but it isn't cutting until its first entry point.
+fn Tracker.goes_on_cutting(self, block: Block) -> Bool {
+  @in_cut and holds_move(block) and @recent[@newest] is not none
+}
+
+// Returns none if there haven't been that many entries.
 pub fn Tracker.entry(self, back: Back) -> Entry? {
   @recent[(@newest + remembered - back) % remembered]
 }

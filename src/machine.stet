@@ -49,6 +49,11 @@ fn check_words(block: Block) fails Mistake {
   if has_centre(block) and block.action is not (none | some(:table_move)) { fail :stray_centre }
 }
 
+// A full circle is a move, and so is one to where the tool already is.
+pub fn holds_move(block: Block) -> Bool {
+  block.action is (none | some(:table_move)) and (has_axis(block) or has_centre(block))
+}
+
 fn has_axis(block: Block) -> Bool {
   block.x is not none or block.y is not none or block.z is not none
 }

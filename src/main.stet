@@ -83,19 +83,19 @@ fn scan(job: io.File, options: Options) -> Tracker {
   claim every contents: List<u8> {
     if io.holds(job.name, contents) {
       (if succeeds {
-        plain_survey(contents, options.line, options.surface.units) == result
+        plain_survey(contents, options.line, options.surface.units, false) == result
       })
         and (if fails BadJob(problem) {
-          plain_survey(contents, options.line, options.surface.units) fails problem
+          plain_survey(contents, options.line, options.surface.units, false) fails problem
         })
     }
   }
 
-  var so_far = Survey(options.line, to_length(options.surface))
+  var so_far = Survey(options.line, to_length(options.surface), in_cut: false)
   var buffer = List.filled(1 << 16, u8(0)), at = 0
   while not so_far.is_done() {
     invariant buffer.size > 0 and at == so_far.bytes_read
-    invariant so_far.is_for(options.line, options.surface.units)
+    invariant so_far.is_for(options.line, options.surface.units, false)
     invariant every contents: List<u8> {
       if io.holds(job.name, contents) { so_far.has_read(contents) }
     }
@@ -148,7 +148,7 @@ fn prepare(job: io.File, options: Options) -> Program {
     if io.holds(job.name, contents) {
       (if fails Refusal(_) { not options.request().is_possible(contents) })
         and (if fails BadJob(problem) {
-          plain_survey(contents, options.line, options.surface.units) fails problem
+          plain_survey(contents, options.line, options.surface.units, false) fails problem
         })
     }
   }

@@ -22,20 +22,25 @@ BadJob is Shown {
 
 // What a survey has to find: it runs each line through the requested one, once and in order, and
 // stops at the first problem.
-pub spec fn plain_survey(job: [u8], requested: LineNumber, surface: Length) -> Tracker
+pub spec fn plain_survey(job: [u8], requested: LineNumber, surface: Length, in_cut: Bool) -> Tracker
     fails BadJob {
   require job.size <= Size.max_items()
 
-  first_lines(job, requested, requested, surface)
+  first_lines(job, requested, requested, surface, in_cut)
 }
 
-pub spec fn first_lines(job: [u8], count: Int, requested: LineNumber, surface: Length) -> Tracker
-    fails BadJob {
+pub spec fn first_lines(
+  job: [u8],
+  count: Int,
+  requested: LineNumber,
+  surface: Length,
+  in_cut: Bool,
+) -> Tracker fails BadJob {
   require job.size <= Size.max_items() and 0 <= count <= requested
   decreases count
 
-  if count == 0 { return Tracker(surface) }
-  var tracker = first_lines(job, count - 1, requested, surface)
+  if count == 0 { return Tracker(surface, in_cut) }
+  var tracker = first_lines(job, count - 1, requested, surface, in_cut)
   offset = start_of(job, count)
   if offset == job.size { fail :ends_early(count - 1) }
   block = block_at(job, offset) catch mistake { fail :mistake(count, mistake) }
@@ -55,11 +60,11 @@ pub type Survey {
 pub spec fn Survey.expected(self, job: [u8]) -> Tracker fails BadJob {
   require job.size <= Size.max_items()
 
-  plain_survey(job, @requested, @tracker.surface)
+  plain_survey(job, @requested, @tracker.surface, @tracker.in_cut)
 }
 
-pub spec fn Survey.is_for(self, requested: Int, surface: Int) -> Bool {
-  @requested == requested and @tracker.surface == surface
+pub spec fn Survey.is_for(self, requested: Int, surface: Int, in_cut: Bool) -> Bool {
+  @requested == requested and @tracker.surface == surface and @tracker.in_cut == in_cut
 }
 
 // The survey has been given the job's first bytes, in chunks of any sizes.
@@ -69,10 +74,10 @@ pub spec fn Survey.has_read(self, job: [u8]) -> Bool {
   @bytes_read <= job.size and @is_at(job, @bytes_read)
 }
 
-pub fn Survey.new(requested: LineNumber, surface: Length) -> Survey {
+pub fn Survey.new(requested: LineNumber, surface: Length, in_cut: Bool) -> Survey {
   claim every job: List<u8> { result.has_read(job) }
 
-  Survey { requested, tracker: Tracker(surface) }
+  Survey { requested, tracker: Tracker(surface, in_cut) }
 }
 
 // Once this is true, the survey needs no more of the job.
@@ -82,7 +87,7 @@ pub fn Survey.read(edit self, chunk: [u8]) fails BadJob {
   // A job of any size is scanned in the survey's own few kilobytes.
   claim never allocates
 
-  claim @requested == old @requested and @tracker.surface == old @tracker.surface
+  claim @is_for(old @requested, old @tracker.surface, old @tracker.in_cut)
   claim if succeeds { @bytes_read == old @bytes_read + chunk.size }
 
   // Given the job's next bytes, it keeps up with the plain survey, or fails as that does.
@@ -146,7 +151,7 @@ pub fn Survey.finish(edit self) -> Tracker fails BadJob {
 }
 
 fn Survey.run_line(edit self, next_offset: Size) fails BadJob {
-  claim @requested == old @requested and @tracker.surface == old @tracker.surface
+  claim @is_for(old @requested, old @tracker.surface, old @tracker.in_cut)
   claim every job: List<u8> {
     if (old self).has_whole_line(job, next_offset) {
       (if succeeds { @is_at(job, next_offset) })

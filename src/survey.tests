@@ -1,8 +1,14 @@
 import ./machine { Point }
 import ./numbers { one }
 
-fn survey(job: [u8], line: LineNumber, surface: Length = 0, chunk_size: Int = 4096) -> Tracker {
-  var so_far = Survey(line, surface)
+fn survey(
+  job: [u8],
+  line: LineNumber,
+  surface: Length = 0,
+  chunk_size: Int = 4096,
+  in_cut: Bool = false,
+) -> Tracker {
+  var so_far = Survey(line, surface, in_cut)
   for chunk in job.chunks(chunk_size) { so_far.read(chunk) }
   so_far.finish()
 }
@@ -60,6 +66,31 @@ test "the surface is on the table, and offsets don't move it" {
   expect entry_line("Z5\nG52 Z-3\nZ2", 3) == 3
   expect entry_line("Z5\nG52 Z3\nZ-2", 3) is none
   expect entry_line("Z25\nZ17\nZ-1", 3, surface: 18 * one) == 2
+}
+
+fn cut_line(job: [u8], line: LineNumber, surface: Length = 0) -> Int? {
+  survey(job, line, surface, in_cut: true).entry(back: 0)?.line.number
+}
+
+test "with in_cut, the entry is the latest move that ends in the wood" {
+  expected: List<Int?> = [none, 2, 3, 4, 4, 4, 7, 8]
+  for index, line in expected { expect cut_line(two_cuts, index + 1) == line }
+}
+
+test "a move of any kind is a cut, even if it ends where it starts" {
+  move = each("X1", "G0 Y1", "G53 Z-2", "G2 I5", "G3 J1 Z-0.5", "Z-1", "G91 X0", "Z-0.000001")
+  expect cut_line("G1 F9 Z-1\n{move}", 2) == 2
+}
+
+test "a line isn't a cut if it holds no move, or its move leaves the wood" {
+  settings = ["", "(X1)", "G2 F5 M3", "G53", "G4 P1", "G10 P1 Z-1", "G52 Z-1", "G92 Z-1"]
+  for line in settings[..] + ["Z0", "X1 Z1"] { expect cut_line("G1 F9 Z-1\n{line}\n", 2) == 1 }
+}
+
+test "no move is a cut before the first entry point" {
+  job = "X1\nZ5\nZ18\nZ17\nX2"
+  expect cut_line(job, each(1..=3), surface: 18 * one) is none
+  expect cut_line(job, 5, surface: 18 * one) == 5
 }
 
 test "the line has to be one that the machine could have reached" {

@@ -30,7 +30,7 @@ spec fn has_tracked(tracker: Tracker, job: [u8], count: Int) -> Bool {
 proof fn tracks_lines(job: [u8], count: Int, requested: LineNumber, surface: Length) {
   require job.size <= Size.max_items() and 0 <= count <= requested
   decreases count
-  claim if first_lines(job, count, requested, surface) returns tracker {
+  claim if first_lines(job, count, requested, surface, false) returns tracker {
     tracker.surface == surface and has_tracked(tracker, job, count)
   }
 
@@ -52,7 +52,7 @@ proof fn starts_in_order(job: [u8], last: Int) {
 // Any safe opening for the tracker's entry meets the request.
 pub proof fn is_met(request: Request, job: [u8], tracker: Tracker, entry: Entry, opening: [u8]) {
   require job.size <= Size.max_items()
-  require plain_survey(job, request.line, request.surface) returns found and found == tracker
+  require plain_survey(job, request.line, request.surface, false) returns found and found == tracker
 
   spec clearance = request.clearance else tracker.highest
   spec goal = Goal {
@@ -78,7 +78,7 @@ pub proof fn is_met(request: Request, job: [u8], tracker: Tracker, entry: Entry,
 // The tracker shows whether a request is possible, and which pause is the latest.
 pub proof fn can_plan(request: Request, job: [u8], tracker: Tracker) {
   require job.size <= Size.max_items()
-  require plain_survey(job, request.line, request.surface) returns found and found == tracker
+  require plain_survey(job, request.line, request.surface, false) returns found and found == tracker
   claim request.is_possible(job)
     == (tracker.entry(0) is not none
       and tracker.entry(request.back) is some(entry)

@@ -16,7 +16,13 @@ spec fn Survey.has_run_lines(self, job: [u8]) -> Bool {
 
   @line.number <= @requested + 1
     and @line.offset == start_of(job, @line.number)
-    and first_lines(job, @line.number - 1, @requested, @tracker.surface) returns tracker
+    and first_lines(
+      job,
+      @line.number - 1,
+      @requested,
+      @tracker.surface,
+      @tracker.in_cut,
+    ) returns tracker
     and tracker == @tracker
 }
 
@@ -36,7 +42,7 @@ spec fn Survey.has_whole_line(self, job: [u8], next_offset: Int) -> Bool {
 spec fn Survey.stops_with_line(self, job: [u8], number: Int) -> Bool {
   require job.size <= Size.max_items() and 0 <= number <= @requested
 
-  if first_lines(job, number, @requested, @tracker.surface) fails problem {
+  if first_lines(job, number, @requested, @tracker.surface, @tracker.in_cut) fails problem {
     @expected(job) fails problem
   }
 }
