@@ -98,6 +98,11 @@ pub fn Tracker.entry(self, back: Back) -> Entry? {
   @recent[(@newest + remembered - back) % remembered]
 }
 
+// Whether the entry starts in the wood, with a spindle that isn't turning.
+pub fn Tracker.is_stalled(self, entry: Entry) -> Bool {
+  entry.machine.position.z < @surface and not entry.machine.settings.is_turning()
+}
+
 // Returns the latest pause that a restart from this entry would go back past, even on its own line.
 pub fn Tracker.pause_since(self, entry: Entry) -> LineNumber? {
   pause = try @latest_pause

@@ -79,6 +79,8 @@ fn Settings.update(edit self, block: Block) fails Mistake {
 
 pub fn Settings.can_move(self) -> Bool { @motion == :rapid or @feed > 0 }
 
+pub fn Settings.is_turning(self) -> Bool { @spindle != :stopped and @rpm > 0 }
+
 // An arc is level or a helix, so like a straight move it's never lower than its lower end.
 fn Machine.move(edit self, block: Block) fails Mistake {
   if not has_axis(block) and not has_centre(block) { return }

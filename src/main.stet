@@ -41,11 +41,14 @@ data Options {
   out: cli.File?,       // save the new program here instead of printing it
   list: Bool,           // list the recent entry points instead of writing a program
   back: Back = 0,       // restart this many entry points before the latest
+  in_cut: Bool,         // pick up inside a cut, and count cuts in place of entry points
   past_pause: Bool,     // allow going back past an M0, once the work is as it was before it
   clearance: Height?,   // the Z to travel at (default: the highest that the job has been)
   plunge: Speed?,       // come down no faster than this many millimetres a minute
   surface: Height = 0,  // the Z of the top of the wood
-} where not list or out is none, "--list prints, so it can't go with --out"
+}
+  where not list or out is none, "--list prints, so it can't go with --out",
+    not in_cut or list or plunge is not none, "--in-cut needs --plunge, unless --list is given"
 
 Options is cli.Cli {
   job as "JOB",
@@ -83,19 +86,21 @@ fn scan(job: io.File, options: Options) -> Tracker {
   claim every contents: List<u8> {
     if io.holds(job.name, contents) {
       (if succeeds {
-        plain_survey(contents, options.line, options.surface.units, false) == result
+        plain_survey(contents, options.line, options.surface.units, options.in_cut) == result
       })
         and (if fails BadJob(problem) {
-          plain_survey(contents, options.line, options.surface.units, false) fails problem
+          plain_survey(contents, options.line, options.surface.units, options.in_cut) fails problem
         })
     }
   }
 
-  var so_far = Survey(options.line, to_length(options.surface), in_cut: false)
+  claim if succeeds { result.in_cut == options.in_cut }
+
+  var so_far = Survey(options.line, to_length(options.surface), options.in_cut)
   var buffer = List.filled(1 << 16, u8(0)), at = 0
   while not so_far.is_done() {
     invariant buffer.size > 0 and at == so_far.bytes_read
-    invariant so_far.is_for(options.line, options.surface.units, false)
+    invariant so_far.is_for(options.line, options.surface.units, options.in_cut)
     invariant every contents: List<u8> {
       if io.holds(job.name, contents) { so_far.has_read(contents) }
     }
@@ -123,11 +128,15 @@ spec fn Options.request(self) -> Request {
 }
 
 fn Options.plan(self, tracker: Tracker) -> Restart {
+  proved require not @list and tracker.in_cut == @in_cut
+
   clearance = @clearance.map(height => to_length(height))
   restart.plan(tracker, @back, clearance, @past_pause, @plunge_feed())
 }
 
 fn prepare(job: io.File, options: Options) -> Program {
+  proved require not options.list
+
   // If the file doesn't change meanwhile, the program keeps the rules for what it holds.
   claim never uses files except [files.read]
   claim every contents: List<u8> {
@@ -148,7 +157,7 @@ fn prepare(job: io.File, options: Options) -> Program {
     if io.holds(job.name, contents) {
       (if fails Refusal(_) { not options.request().is_possible(contents) })
         and (if fails BadJob(problem) {
-          plain_survey(contents, options.line, options.surface.units, false) fails problem
+          plain_survey(contents, options.line, options.surface.units, options.in_cut) fails problem
         })
     }
   }
@@ -196,6 +205,8 @@ fn prepare(job: io.File, options: Options) -> Program {
 // version of it mustn't be joined to the rest of another, so nothing is written if the job changes
 // during the scan, and nothing is saved if it changes before the copy ends.
 fn write_restart(job: io.File, options: Options) {
+  proved require not options.list
+
   // The copy reads the job from the program's offset, with no limit, and no failed read is ignored.
   claim before io.File.read_with(file, at, max_bytes, _) {
     file.name == job.name

@@ -429,6 +429,200 @@ test "a plunge feed has to be above 0, and written as a clearance is" with scena
   })
 }
 
+const relief = """
+  G10 P1 X100 Y100 Z0
+  S18000 M3 M8
+  G0 Z15
+  X0 Y0
+  G1 Z-1 F600
+  X10 Z-2 F3000
+  X20 Z-3.5
+  (next row)
+  Y1
+  X10 Z-2.25
+  G0 Z15
+  M30
+
+  """
+
+test "--in-cut lowers the new bit to the start of the latest cut" with scenarios {
+  with_tool(() => {
+    write_file("job", relief)
+    expect run_command("job 9 --in-cut --plunge 300") == printed("""
+      (Restart from line 9)
+      G21 G53 G0 Z15                  (rise to clearance height)
+      T1 M6                           (load and measure the new bit)
+      S18000 M3 M8                    (restore the spindle and the extractor)
+      G4 P5                           (let the spindle reach its speed)
+      G53 G0 X120 Y100                (travel to the entry point)
+      G53 G1 Z-3.5 F300               (come down into the cut)
+      F3000                           (restore the feed)
+      G10 P1 X100 Y100 Z0             (restore the origin of G54)
+      G10 P2 X0 Y0 Z0                 (restore the origin of G55)
+      G10 P3 X0 Y0 Z0                 (restore the origin of G56)
+      G10 P4 X0 Y0 Z0                 (restore the origin of G57)
+      G10 P5 X0 Y0 Z0                 (restore the origin of G58)
+      G10 P6 X0 Y0 Z0                 (restore the origin of G59)
+      G52 X0 Y0 Z0                    (restore the shift)
+      G21 G90 G54 G1 T1               (restore the modes and the next bit)
+      (The job goes on from its line 9)
+      Y1
+      X10 Z-2.25
+      G0 Z15
+      M30
+
+      """)
+  })
+}
+
+test "a pause before the chosen cut bars nothing, and a wait there counts" with scenarios {
+  with_tool(() => {
+    write_file(
+      "job",
+      """
+        G20 T2 M6
+        S16000 M3
+        G0 Z0.5
+        X1 Y1
+        G1 Z-0.25 F20
+        G91 X2 M0 (clear the chips)
+        G4 P12
+        G92 X0 T3
+        G3 X1 Y1 J1 F10
+        G4 P40
+        G1 Y2 F80
+        G0 Z0.75
+        M2
+
+        """,
+    )
+    expect run_command("job 10 --in-cut --plunge 300") == printed("""
+      (Restart from line 9)
+      G21 G53 G0 Z12.7                (rise to clearance height)
+      T2 M6                           (load and measure the new bit)
+      S16000 M3 M9                    (restore the spindle and the extractor)
+      G4 P12                          (let the spindle reach its speed)
+      G53 G0 X76.2 Y25.4              (travel to the entry point)
+      G53 G1 Z-6.35 F254              (come down into the cut)
+      F254                            (restore the feed)
+      G10 P1 X0 Y0 Z0                 (restore the origin of G54)
+      G10 P2 X0 Y0 Z0                 (restore the origin of G55)
+      G10 P3 X0 Y0 Z0                 (restore the origin of G56)
+      G10 P4 X0 Y0 Z0                 (restore the origin of G57)
+      G10 P5 X0 Y0 Z0                 (restore the origin of G58)
+      G10 P6 X0 Y0 Z0                 (restore the origin of G59)
+      G52 X76.2 Y0 Z0                 (restore the shift)
+      G20 G91 G54 G3 T3               (restore the modes and the next bit)
+      (The job goes on from its line 9)
+      G3 X1 Y1 J1 F10
+      G4 P40
+      G1 Y2 F80
+      G0 Z0.75
+      M2
+
+      """)
+  })
+}
+
+test "--back counts cuts, and a rapid one is approached at the plunge feed" with scenarios {
+  with_tool(() => {
+    write_file(
+      "job",
+      """
+        S12000 M3
+        G0 Z10
+        X5
+        Z-2
+        X30
+        G1 Z-6 F400
+        G0 Z10
+        M2
+
+        """,
+    )
+    expect run_command("job 7 --in-cut --plunge 150.5 --back 1 --clearance 40") == printed("""
+      (Restart from line 5)
+      G21 G53 G0 Z40                  (rise to clearance height)
+      T1 M6                           (load and measure the new bit)
+      S12000 M3 M9                    (restore the spindle and the extractor)
+      G4 P5                           (let the spindle reach its speed)
+      G53 G0 X5 Y0                    (travel to the entry point)
+      G53 G1 Z-2 F150.5               (come down into the cut)
+      F0                              (restore the feed)
+      {zero_offsets}
+      G21 G90 G54 G0 T1               (restore the modes and the next bit)
+      (The job goes on from its line 5)
+      X30
+      G1 Z-6 F400
+      G0 Z10
+      M2
+
+      """)
+  })
+}
+
+test "a cut that's an entry point gets the program that --plunge alone gives" with scenarios {
+  with_tool(() => {
+    write_file("job", fast_ramp)
+    expect run_command("job 7 --in-cut --plunge 250 --back 1") == run_command("job 7 --plunge 250")
+  })
+}
+
+test "--in-cut needs --plunge" with scenarios {
+  with_tool(() => {
+    write_file("job", relief)
+    expect run_command("job 9 --in-cut")
+      == refused(2, "--in-cut needs --plunge, unless --list is given (see --help)")
+  })
+}
+
+fn refused_for_spindle(line: Int) -> CommandResult {
+  refused(
+    1,
+    "the spindle isn't turning at line {line}, so the new bit can't come down into the cut",
+  )
+}
+
+test "a spindle that isn't turning is refused before a pause, and after all else" with scenarios {
+  with_tool(() => {
+    write_file(
+      "job",
+      """
+        S12000 M3
+        G0 Z10
+        G1 Z-4 F300
+        X40
+        S0
+        X20
+        M0
+        G0 Z10
+        M2
+
+        """,
+    )
+    for flag in ["", " --past-pause"] {
+      arguments = "--in-cut --plunge 100{flag}"
+      expect run_command("job 7 {arguments}") == refused_for_spindle(6)
+      expect run_command("job 2 {arguments}") == refused(1, "{Refusal.no_entry}")
+      expect run_command("job 7 {arguments} --back 3") == refused(1, "{Refusal.too_far_back}")
+      expect run_command("job 7 {arguments} --clearance 0") == refused(1, "{Refusal.no_clearance}")
+    }
+
+    expect run_command("job 7 --in-cut --plunge 100 --back 1") == refused_for_pause(7)
+  })
+}
+
+test "it's the chosen move's spindle that has to turn, and only in the wood" with scenarios {
+  with_tool(() => {
+    for stop in ["M5", "S0", "M6"] {
+      write_file("job", "S9000 M3 Z5\nZ-1\nX1 {stop}\nX2 S9000 M4\nZ0 {stop}\nZ-1\n")
+      expect run_command("job 3 --in-cut --plunge 100") == refused_for_spindle(3)
+      expect run_command("job 4 --in-cut --plunge 100").stdout.contains("\nS9000 M4 M9 ")
+      expect run_command("job 6 --in-cut --plunge 100").exit_code == 0
+    }
+  })
+}
+
 test "the rest of the job is copied byte for byte" with scenarios {
   with_tool(() => {
     write_file("odd", "Z5\r\nz-1 (é)\r\n\r\nnot a line of any job")

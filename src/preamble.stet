@@ -1,4 +1,4 @@
-// The lines that take the machine, from whatever state it was stopped in, to an entry point.
+// The lines that take the machine, from whatever state it was stopped in, to an entry's start.
 //
 // Every move is a G53 in millimetres, so it doesn't depend on the offsets or modes that the stopped
 // job left behind. The job's own are restored last.
@@ -37,6 +37,12 @@ fn approach(goal: Goal) -> List<Step> {
   spin_up_seconds = max(min_spin_up_seconds, goal.longest_wait)
 
   (motion, feed) = descent_speed(settings, goal.plunge_feed)
+  descent_comment = if position.z < goal.surface {
+    "come down into the cut"
+  } else {
+    "come down to where the entry starts"
+  }
+
   [
     step("rise to clearance height", Block {
       units: :millimetres,
@@ -57,12 +63,7 @@ fn approach(goal: Goal) -> List<Step> {
       x: position.x,
       y: position.y,
     }),
-    step("come down to where the entry starts", Block {
-      action: :table_move,
-      motion,
-      z: position.z,
-      feed,
-    }),
+    step(descent_comment, Block { action: :table_move, motion, z: position.z, feed }),
   ]
 }
 

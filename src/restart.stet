@@ -12,9 +12,13 @@ pub type Restart {
   pub readonly surface: Length,
   pub readonly plunge_feed: Feed?,
 }
-  // The tool travels above the wood, to an entry that starts outside it and has a feed if it cuts.
-  claim @clearance > @surface and @entry.machine.position.z >= @surface
-  claim @entry.machine.settings.can_move()
+  // The tool travels above the wood, to an entry that has a feed if it cuts.
+  claim @clearance > @surface and @entry.machine.settings.can_move()
+
+  // It only comes down into the wood at a plunge feed, with the spindle turning.
+  claim if @entry.machine.position.z < @surface {
+    @plunge_feed is not none and @entry.machine.settings.is_turning()
+  }
 
 pub fn Restart.goal(self) -> Goal {
   Goal {
@@ -26,7 +30,12 @@ pub fn Restart.goal(self) -> Goal {
   }
 }
 
-pub type Refusal = no_entry | too_far_back | no_clearance | past_pause(line: LineNumber)
+pub type Refusal =
+  | no_entry
+  | too_far_back
+  | no_clearance
+  | not_turning(line: LineNumber)
+  | past_pause(line: LineNumber)
 
 pub Refusal is Shown {
   fn text(self) -> LogLine {
@@ -34,6 +43,8 @@ pub Refusal is Shown {
       :no_entry => "the tool hasn't entered the wood by that line (is --surface right?)"
       :too_far_back => "the tool hasn't entered the wood that many times (see --list)"
       :no_clearance => "the clearance height isn't above the wood, so give a --clearance that is"
+      :not_turning(line) =>
+        "the spindle isn't turning at line {line}, so the new bit can't come down into the cut"
       :past_pause(line) => {
         advice: LogLine = "put the work and the clamps back as they were for that cut"
         "this goes back past the pause at line {line}, so {advice}, and give --past-pause"
@@ -50,25 +61,29 @@ pub fn plan(
   may_pass_pause: Bool,
   plunge_feed: Feed?,
 ) -> Restart fails Refusal {
+  proved require plunge_feed is not none or not tracker.in_cut
   claim succeeds
     == (tracker.entry(0) is not none
       and tracker.entry(back) is some(entry)
       and (chosen_clearance else tracker.highest) > tracker.surface
+      and not tracker.is_stalled(entry)
       and (may_pass_pause or tracker.pause_since(entry) is none))
   claim if succeeds { result.clearance == (chosen_clearance else tracker.highest) }
   claim if succeeds {
     tracker.entry(back) == result.entry and result.surface == tracker.surface
   }
 
-  // The tool travels above the wood, and stops before it's in the wood.
+  // The tool travels above the wood, and stops before it's in the wood unless that was asked for.
   claim if succeeds {
-    result.clearance > tracker.surface and result.entry.machine.position.z >= tracker.surface
+    result.clearance > tracker.surface
+      and (tracker.in_cut or result.entry.machine.position.z >= tracker.surface)
   }
 
   if tracker.entry(back: 0) is none { fail :no_entry }
   entry = tracker.entry(back) else fail :too_far_back
   clearance = chosen_clearance else tracker.highest
   if clearance <= tracker.surface { fail :no_clearance }
+  if tracker.is_stalled(entry) { fail :not_turning(entry.line.number) }
   if not may_pass_pause and tracker.pause_since(entry) is some(line) { fail :past_pause(line) }
   Restart { entry, clearance, surface: tracker.surface, plunge_feed }
 }
