@@ -623,6 +623,46 @@ test "it's the chosen move's spindle that has to turn, and only in the wood" wit
   })
 }
 
+test "--list gives the cuts from the first entry point on, with their Z and pauses" with scenarios {
+  with_tool(() => {
+    write_file(
+      "job",
+      """
+        S12000 M3
+        G0 Z5
+        Z30
+        X50 Y20
+        G1 Z12 F300
+        X90 M0
+        F900
+        G2 I5
+        G0 Z18
+        Z30
+        M2
+
+        """,
+    )
+    expect run_command("job 10 --in-cut --list --surface 18") == printed("""
+      --back 0: line 8, at X90 Y20 Z12, with T1
+      --back 1: line 6, at X50 Y20 Z12, with T1, before the pause at line 6
+      --back 2: line 5, at X50 Y20 Z30, with T1, before the pause at line 6
+
+      """)
+    expect run_command("job 4 --in-cut --list --surface 18") == refused(1, "{Refusal.no_entry}")
+  })
+}
+
+test "a list of cuts takes no notice of the spindle or of --plunge" with scenarios {
+  with_tool(() => {
+    write_file("job", "Z5\nZ-3.5\nX20\n")
+    expect run_command("job 3 --in-cut --list" + each("", " --plunge 1")) == printed("""
+      --back 0: line 3, at X0 Y0 Z-3.5, with T1
+      --back 1: line 2, at X0 Y0 Z5, with T1
+
+      """)
+  })
+}
+
 test "the rest of the job is copied byte for byte" with scenarios {
   with_tool(() => {
     write_file("odd", "Z5\r\nz-1 (é)\r\n\r\nnot a line of any job")

@@ -96,7 +96,8 @@ pub fn list_choices(tracker: Tracker) -> Text fails Refusal {
   for back in 0..entries.remembered {
     entry = tracker.entry(back) else break
     Entry { line, machine, longest_wait: _ } = entry
-    place = "X{format(machine.position.x)} Y{format(machine.position.y)}"
+    var place = "X{format(machine.position.x)} Y{format(machine.position.y)}"
+    if tracker.in_cut { place.add(" Z{format(machine.position.z)}") }
     choices.add("--back {back}: line {line.number}, at {place}, with T{machine.settings.bit}")
     if tracker.pause_since(entry) is some(pause) {
       choices.add(", before the pause at line {pause}")
