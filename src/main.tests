@@ -822,13 +822,21 @@ test "whenever the job is edited, a run gives one version's answer or fails" wit
 }
 
 // What's asked of the command. The heights and the feed are in whole millimetres.
-data Asked { line: Int, surface: Int, clearance: Int? = none, back: Int = 0, plunge: Int? = none }
+data Asked {
+  line: Int,
+  surface: Int,
+  clearance: Int? = none,
+  back: Int = 0,
+  plunge: Int? = none,
+  in_cut: Bool = false,
+}
 
 fn Asked.arguments(self) -> Text {
   var arguments = "job {@line} --surface {@surface}"
   if @clearance is some(height) { arguments.add(" --clearance {height}") }
   if @back > 0 { arguments.add(" --back {@back}") }
   if @plunge is some(feed) { arguments.add(" --plunge {feed}") }
+  if @in_cut { arguments.add(" --in-cut") }
   arguments
 }
 
@@ -840,7 +848,9 @@ fn check_restart(job: [Text], asked: Asked, take stopped: Router) {
   for index, line in job[..asked.line] {
     move = original.run_line(line) else continue
     highest = max(highest, move.to[2])
-    if move.from[2] >= surface and move.to[2] < surface { entries.insert(0, (index, move)) }
+    is_entry_point = move.from[2] >= surface and move.to[2] < surface
+    is_cut = move.to[2] < surface and (is_entry_point or not entries.is_empty())
+    if is_entry_point or (asked.in_cut and is_cut) { entries.insert(0, (index, move)) }
   }
 
   without_flag = run_command(asked.arguments())
@@ -862,6 +872,12 @@ fn check_restart(job: [Text], asked: Asked, take stopped: Router) {
   }
 
   (entry, chosen) = entries[asked.back]
+  starts_in_wood = chosen.from[2] < surface
+  if starts_in_wood and (chosen.spindle == "M5" or chosen.rpm == 0) {
+    expect result == refused_for_spindle(entry + 1) and without_flag == result
+    return
+  }
+
   if job[entry..asked.line].find_last_where(line => model.pauses(line)) is some(distance) {
     expect without_flag == refused_for_pause(entry + distance + 1)
   } else {
@@ -881,13 +897,18 @@ fn check_restart(job: [Text], asked: Asked, take stopped: Router) {
   height = max(clearance, chosen.from[2])
   approach = router.run(opening)
   expect approach[0].to[2] == height
-  for move in approach {
-    expect move.to[2] >= surface and move.motion is "G0" | "G1"
+  for index, move in approach {
+    expect move.motion is "G0" | "G1"
+    if move.to[2] < surface {
+      expect asked.in_cut and index == approach.size - 1 and move.spindle != "M5" and move.rpm > 0
+    }
+
     if move.from[..2] != move.to[..2] { expect move.from[2] == height and move.to[2] == height }
   }
 
   descent = approach.last() else panic("a preamble moves the tool")
   expect descent.from[2] == height and descent.to == chosen.from
+  expect opening.any(line => line.ends_with("(come down into the cut)")) == starts_in_wood
   if asked.plunge is some(feed) {
     is_own_slower = chosen.motion != "G0" and chosen.feed < feed * millimetre
     expect descent.motion == "G1"
@@ -919,6 +940,8 @@ fn check_every_line(seed: u64, surface: SampleSurface) {
     // These are below, among and above the job's own feeds.
     plunge = [1, 100, 762, 99_999][rng.below(4)]
     check_restart(job, Asked { ..asked, plunge }, stopped)
+    check_restart(job, Asked { ..asked, plunge, in_cut: true }, stopped)
+    check_restart(job, Asked { line, surface, plunge, in_cut: true }, stopped)
   }
 }
 
@@ -926,11 +949,13 @@ test "a restart from any line makes the same moves as the original" (
   seed: u64,
   surface_mm: SampleSurface,
 ) with scenarios {
+  set_time_limit(120s)
   with_tool(() => check_every_line(seed, surface_mm))
 }
 
 // A quick run gives the test above only a few jobs.
 test "a restart from any line of thirty fixed jobs does too" with scenarios {
+  set_time_limit(120s)
   with_tool(() => for seed in 0..30 { check_every_line(u64(seed), seed % 3 - 1) })
 }
 
@@ -941,6 +966,18 @@ test "any of the last 16 entries of a long job can be chosen" with scenarios {
     expect run_command("job 600 --list").stdout.lines().size == 16
     for back in 0..16 {
       check_restart(job, Asked { line: 600, surface: 0, back }, Router())
+    }
+  })
+}
+
+test "any of the last 16 cuts of a long relief can be chosen" with scenarios {
+  with_tool(() => {
+    var job: List<Text> = ["S9000 M3 Z5", "G91 G1 Z-6 F600"]
+    job.append(List.filled_by(40, row => "X1 Z-0.{row} F{100 * (row + 1)}"))
+    write_file("job", job.join("\n") + "\n")
+    expect run_command("job 42 --in-cut --list").stdout.lines().size == 16
+    for back in 0..16 {
+      check_restart(job, Asked { line: 42, surface: 0, back, plunge: 3000, in_cut: true }, Router())
     }
   })
 }
@@ -1034,8 +1071,10 @@ fn main_in_a_megabyte() -> u8 {
 // /dev/null keeps nothing, so the fake disk's memory isn't counted as the command's.
 test "a job that's far larger than the memory allowed is scanned and copied" with scenarios {
   set_time_limit(120s)
-  job = "Z5\nZ-1\n" + "X1 ({"a long comment ".repeat(20)})\n".repeat(20_000)
+  job = "Z5 S9000 M3\nZ-1\n" + "X1 ({"a long comment ".repeat(20)})\n".repeat(20_000)
   scenarios.run(main_in_a_megabyte, autostart: false, files: [("long", job)], () => {
-    expect run_command("long 20002 -o /dev/null") == CommandResult {}
+    for options in ["", " --plunge 100", " --plunge 100 --in-cut"] {
+      expect run_command("long 20002 -o /dev/null{options}") == CommandResult {}
+    }
   })
 }

@@ -22,6 +22,21 @@ tail -n +2 job | cksum > expected
 tail -n +17 saved | cksum | cmp - expected
 rm saved
 
+# A relief enters the wood once, and each of its ten million moves is a cut.
+{
+  echo 'S18000 M3 G0 Z15'
+  echo 'G91 G1 Z-16 F3000'
+  yes 'X0.001 Z-0.000001' | head -n 10000000
+} > job
+"$PROGRAM" job 10000001 --in-cut --plunge 300 > out
+grep -qF '(Restart from line 10000001)' out
+grep -qF 'G53 G0 X9999.998 Y0 ' out
+grep -qF 'G53 G1 Z-10.999998 F300 ' out
+tail -n 2 job > expected
+tail -n +18 out | cmp - expected
+"$PROGRAM" job 10000001 --in-cut --list > out
+tail -n 1 out | grep -qxF -- '--back 15: line 9999986, at X9999.983 Y0 Z-10.999983, with T1'
+
 # A pause and a wait are remembered from any distance back, and through any number of entries.
 {
   printf 'G4 P30\nZ5\n'
