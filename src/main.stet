@@ -124,6 +124,8 @@ spec fn Options.request(self) -> Request {
     surface: @surface.units,
     clearance: if @clearance is some(height) { height.units } else { none },
     may_pass_pause: @past_pause,
+    plunge_feed: if @plunge is some(speed) { speed.units } else { none },
+    in_cut: @in_cut,
   }
 }
 
@@ -169,6 +171,13 @@ fn prepare(job: io.File, options: Options) -> Program {
     }
   }
 
+  // The spindle's comes just before that, and names the chosen line.
+  claim every contents: List<u8> {
+    if io.holds(job.name, contents) and fails Refusal(:not_turning(line)) {
+      options.request().is_stalled_at(contents, line)
+    }
+  }
+
   tracker = fail_if_touched(job, () => scan(job, options))
   prove every contents: List<u8> {
     if io.holds(job.name, contents) and options.request().is_possible(contents) {
@@ -184,6 +193,14 @@ fn prepare(job: io.File, options: Options) -> Program {
     }
   } by {
     rules.can_plan(Request { ..options.request(), may_pass_pause: true }, contents, tracker)
+  }
+
+  prove every contents: List<u8> {
+    if io.holds(job.name, contents) and options.plan(tracker) fails :not_turning(line) {
+      options.request().is_stalled_at(contents, line)
+    }
+  } by {
+    rules.can_plan(options.request(), contents, tracker)
   }
 
   planned = options.plan(tracker)

@@ -5,7 +5,7 @@ import ./entries { Back, Entry, LineNumber, Tracker }
 import ./lines { block_at, start_of }
 import ./machine { Machine }
 import ./mistakes { Mistake }
-import ./numbers { Amount, Length }
+import ./numbers { Amount, Feed, Length }
 import ./safety { Goal }
 import ./survey { first_lines, plain_survey }
 
@@ -17,15 +17,18 @@ pub spec data Request {
   surface: Length,
   clearance: Length?,
   may_pass_pause: Bool,
+  plunge_feed: Feed?,
+  in_cut: Bool,
 }
 
 // Whether it's right to restart with `opening`, followed by the job's bytes from `rest_offset`.
 pub spec fn Request.is_met_by(self, job: [u8], opening: [u8], rest_offset: Int) -> Bool {
-  line = entry_lines(job, @line, @surface).get(@back) else return false
+  line = @chosen_line(job) else return false
   target = entry_machine(job, line) catch _ { return false }
   highest = highest_by(job, @line) catch _ { return false }
   clearance = @clearance else highest
   longest_wait = longest_wait_by(job, line - 1)
+  goal = Goal { target, clearance, surface: @surface, longest_wait, plunge_feed: @plunge_feed }
 
   // The job goes on from the first byte of the entry that was asked for.
   rest_offset == start_of(job, line)
@@ -33,19 +36,42 @@ pub spec fn Request.is_met_by(self, job: [u8], opening: [u8], rest_offset: Int) 
     and @may_go_back_to(job, line)
     // The opening gets there safely, and travels above the wood.
     and clearance > @surface
-    and Goal { target, clearance, surface: @surface, longest_wait }.is_met_by(opening)
+    and goal.is_met_by(opening)
+    // It goes no lower than its target, which is only in the wood with --in-cut.
+    and (@in_cut or target.position.z >= @surface)
     // That line then leaves all that lingers as it first did, so each later one does too.
     and after_line(target, job, line) returns resumed
     and after_lines(job, line) returns original
     and resumed == original
 }
 
-// Whether the job has the entry that was asked for, no pause bars it, and the clearance is above
-// the wood.
+// Whether the job has the entry that was asked for, neither a pause nor the spindle bars it, and
+// the clearance is above the wood.
 pub spec fn Request.is_possible(self, job: [u8]) -> Bool {
   highest = highest_by(job, @line) catch _ { return false }
-  line = entry_lines(job, @line, @surface).get(@back) else return false
-  @may_go_back_to(job, line) and (@clearance else highest) > @surface
+  line = @chosen_line(job) else return false
+  @may_go_back_to(job, line)
+    and not starts_stalled(job, line, @surface)
+    and (@clearance else highest) > @surface
+}
+
+spec fn Request.chosen_line(self, job: [u8]) -> Int? {
+  entry_lines(job, @line, @surface, @in_cut).get(@back)
+}
+
+// Whether this is the chosen line, its spindle bars it, and nothing else does but perhaps a pause.
+pub spec fn Request.is_stalled_at(self, job: [u8], line: Int) -> Bool {
+  highest = highest_by(job, @line) catch _ { return false }
+  @chosen_line(job) == line
+    and starts_stalled(job, line, @surface)
+    and (@clearance else highest) > @surface
+}
+
+// Whether the line's move starts in the wood, with the spindle stopped or at S0.
+spec fn starts_stalled(job: [u8], line: Int, surface: Length) -> Bool {
+  entry_machine(job, line) returns machine
+    and machine.position.z < surface
+    and (machine.settings.spindle == :stopped or machine.settings.rpm == 0)
 }
 
 spec fn Request.may_go_back_to(self, job: [u8], entry_line: Int) -> Bool {
@@ -114,13 +140,36 @@ spec fn enters_wood(job: [u8], line: Int, surface: Length) -> Bool {
     and after.position.z < surface
 }
 
-// The numbers of the lines that enter the wood, among the first `count`, with the latest first.
-spec fn entry_lines(job: [u8], count: Int, surface: Length) -> [Int] {
-  claim every line in result { 1 <= line <= count and enters_wood(job, line, surface) }
+spec fn has_entered_by(job: [u8], count: Int, surface: Length) -> Bool {
+  count > 0 and (enters_wood(job, count, surface) or has_entered_by(job, count - 1, surface))
+}
+
+// With G10, G52 or G92, a line's X, Y and Z aren't a move.
+spec fn moves(job: [u8], line: Int) -> Bool {
+  block = block_at(job, start_of(job, line)) catch _ { return false }
+  (block.x, block.y, block.z, block.i, block.j) is not (none, none, none, none, none)
+    and block.action is not some(:set_origin | :set_shift | :declare_position)
+}
+
+spec fn is_cut(job: [u8], line: Int, surface: Length) -> Bool {
+  moves(job, line)
+    and after_lines(job, line) returns after
+    and after.position.z < surface
+    and has_entered_by(job, line, surface)
+}
+
+spec fn is_entry(job: [u8], line: Int, surface: Length, in_cut: Bool) -> Bool {
+  if in_cut { is_cut(job, line, surface) } else { enters_wood(job, line, surface) }
+}
+
+// The numbers of the entry points or the cuts among the first `count` lines, with the latest first.
+spec fn entry_lines(job: [u8], count: Int, surface: Length, in_cut: Bool) -> [Int] {
+  claim every line in result { 1 <= line <= count and is_entry(job, line, surface, in_cut) }
+  claim (result.size > 0) == has_entered_by(job, count, surface)
 
   if count <= 0 { return [] }
-  earlier = entry_lines(job, count - 1, surface)
-  if enters_wood(job, count, surface) { [count] + earlier } else { earlier }
+  earlier = entry_lines(job, count - 1, surface, in_cut)
+  if is_entry(job, count, surface, in_cut) { [count] + earlier } else { earlier }
 }
 
 // The tool is where the line's move starts, with the settings that the move has.

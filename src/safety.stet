@@ -1,9 +1,9 @@
-// What it means for some lines to take a stopped machine safely to an entry point. Apart from a
+// What it means for some lines to take a stopped machine safely to an entry's start. Apart from a
 // Goal's fields, this is only for claims. It names the harms, and doesn't say which lines a
 // preamble should have.
 import ./blocks { Block }
 import ./lines { blocks_in }
-import ./machine { Machine }
+import ./machine { Machine, Point }
 import ./mistakes { Mistake }
 import ./numbers { Amount, Feed, Length, one }
 
@@ -42,6 +42,11 @@ spec fn is_no_faster(machine: Machine, target: Machine) -> Bool {
     or (machine.settings.motion != :rapid and machine.settings.feed <= target.settings.feed)
 }
 
+// A plunge feed only limits a G1.
+spec fn is_within(machine: Machine, plunge_feed: Feed) -> Bool {
+  machine.settings.motion == :straight and machine.settings.feed <= plunge_feed
+}
+
 // Where a restart is going, and what it has to respect on the way.
 pub data Goal {
   target: Machine,
@@ -54,6 +59,22 @@ pub data Goal {
 // The spindle needs 5 seconds, or the job's longest wait before the entry if that's longer.
 pub spec fn Goal.wait(self) -> Int { max(5 * one, @longest_wait) }
 
+// The new bit is turning and at the target. If it has just moved, it came straight down from
+// clearance height, within a plunge feed.
+spec fn Goal.allows_in_wood(self, before: Progress, after: Progress) -> Bool {
+  from = before.machine.position
+  Machine { position, settings } = after.machine
+  position == @target.position
+    and after.is_ready_to_cut(self)
+    and settings.spindle is :forward | :backward
+    and settings.rpm > 0
+    and (if from != position {
+      from == Point { ..position, z: @clearance }
+        and @plunge_feed is some(feed)
+        and is_within(after.machine, feed)
+    })
+}
+
 pub spec fn Goal.allows(self, before: Progress, block: Block, after: Progress) -> Bool {
   from = before.machine.position
   to = after.machine.position
@@ -63,19 +84,23 @@ pub spec fn Goal.allows(self, before: Progress, block: Block, after: Progress) -
   (block.i is none and block.j is none)
     // The tool only moves sideways, or has its bit changed, at clearance height or above.
     and (if from.x != to.x or from.y != to.y or block.changes_bit { stays_clear })
-    // It may start in the wood, but no line leaves it there, or lower than the target.
-    and (if block != Block {} { to.z >= @surface and to.z >= @target.position.z })
+    // It may start in the wood, but no line leaves it lower than the target.
+    and (if block != Block {} { to.z >= @target.position.z })
+    // So it only goes into the wood if the target is there, and then with care.
+    and (if block != Block {} and to.z < @surface { @allows_in_wood(before, after) })
     // No line leaves it higher than it has to go, where it could hit the top of its travel.
     and (if block != Block {} { to.z <= max(@clearance, @target.position.z) })
     // The spindle is never started, or given a speed, while it holds the broken bit.
     and (if block.spindle is some(:forward | :backward) or block.rpm is not none {
       after.has_new_bit
     })
-    // The tool only drops below clearance when it's ready to cut, and no faster than the entry.
+    // The tool only drops below clearance when it's ready to cut, and no faster than the entry or
+    // the plunge feed.
     and (if to.z < from.z and to.z < @clearance {
       before.is_ready_to_cut(self)
         and after.is_ready_to_cut(self)
         and is_no_faster(after.machine, @target)
+        and (if @plunge_feed is some(feed) { is_within(after.machine, feed) })
     })
     // No line waits longer than the spindle needs.
     and (if block.action is some(:dwell) { (block.p else 0) <= @wait() })

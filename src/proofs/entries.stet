@@ -1,8 +1,9 @@
 // Proves that an entry holds all that a restart needs. Nothing calls this function.
 part of entries
 
-// When a line enters the wood, running it from the entry's machine leaves exactly what the original
-// run of it left. A machine holds all that lingers, so every later line then does the same too.
+// When a line becomes an entry, running it from the entry's machine leaves exactly what the
+// original run of it left. A machine holds all that lingers, so every later line then does the same
+// too.
 pub fn resumes_exactly(before: Tracker, block: Block, line: Line) -> Bool {
   claim succeeds and result
 
@@ -11,7 +12,8 @@ pub fn resumes_exactly(before: Tracker, block: Block, line: Line) -> Bool {
   var tracker = before
   tracker.run(block, line)
   if tracker.machine != original { return false }
-  if before.machine.position.z < before.surface or original.position.z >= before.surface {
+  if original.position.z >= before.surface { return true }
+  if before.machine.position.z < before.surface and not before.goes_on_cutting(block) {
     return true
   }
 

@@ -1,12 +1,26 @@
 // Proves what the preamble's blocks do to the machine.
 part of preamble
 
+// What the steps need of their goal.
+spec fn is_reachable(goal: Goal) -> Bool {
+  Machine { position, settings } = goal.target
+  settings.can_move()
+    and goal.clearance > goal.surface
+    and (position.z >= goal.surface or (goal.plunge_feed is not none and settings.is_turning()))
+}
+
+// This many steps come before the offsets. After a plunge, one more restores the feed.
+spec fn first_offset(goal: Goal) -> Int {
+  if goal.plunge_feed is none { 6 } else { 7 }
+}
+
 // What the first `done` steps have achieved.
 spec fn is_ready_for(done: Int, progress: Progress, goal: Goal) -> Bool {
   Machine { position, settings } = progress.machine
   target = goal.target
   wanted = target.settings
-  (if 1 <= done < 14 { settings.units == :millimetres })
+  offsets_done = done - first_offset(goal)
+  (if done >= 1 and offsets_done < 8 { settings.units == :millimetres })
     and (if 1 <= done < 6 { position.z == max(goal.clearance, target.position.z) })
     and (if done >= 2 { settings.bit == wanted.bit and progress.has_new_bit })
     and (if done >= 3 {
@@ -18,29 +32,28 @@ spec fn is_ready_for(done: Int, progress: Progress, goal: Goal) -> Bool {
     and (if done >= 5 {
       position.x == target.position.x and position.y == target.position.y
     })
-    and (if done >= 6 {
-      position.z == target.position.z and settings.feed == wanted.feed
-    })
+    and (if done >= 6 { position.z == target.position.z })
+    and (if offsets_done >= 0 { settings.feed == wanted.feed })
     and (every fixture in 0..fixture_count {
-      if done >= 7 + fixture { settings.origins[fixture] == wanted.origins[fixture] }
+      if offsets_done > fixture { settings.origins[fixture] == wanted.origins[fixture] }
     })
-    and (if done >= 13 { settings.shift == wanted.shift })
-    and (if done >= 14 { progress.machine == target })
+    and (if offsets_done >= 7 { settings.shift == wanted.shift })
+    and (if offsets_done >= 8 { progress.machine == target })
 }
 
 proof fn step_is_safe(goal: Goal, all: [Step], done: Int, progress: Progress) {
-  require goal.target.settings.can_move() and goal.target.position.z >= goal.surface
+  require is_reachable(goal)
   require steps(goal) returns _
   require all == steps(goal)
   require 0 <= done < all.size and is_ready_for(done, progress, goal)
-  claim all.size == 14
+  claim all.size == first_offset(goal) + 8
   claim progress.after(all[done].block) returns next
     and goal.allows(progress, all[done].block, next)
     and is_ready_for(done + 1, next, goal)
 }
 
 proof fn rest_is_safe(goal: Goal, all: [Step], done: Int, progress: Progress) {
-  require goal.target.settings.can_move() and goal.target.position.z >= goal.surface
+  require is_reachable(goal)
   require steps(goal) returns _
   require all == steps(goal)
   require 0 <= done <= all.size and is_ready_for(done, progress, goal)
@@ -55,7 +68,7 @@ proof fn rest_is_safe(goal: Goal, all: [Step], done: Int, progress: Progress) {
 
 // Whatever state the machine was stopped in, the steps take it safely to the target.
 pub proof fn is_safe_and_exact(stopped: Machine, goal: Goal) {
-  require goal.target.settings.can_move() and goal.target.position.z >= goal.surface
+  require is_reachable(goal)
   claim goal.is_reached(Progress { machine: stopped }, blocks_of(steps(goal)))
 
   rest_is_safe(goal, steps(goal), 0, Progress { machine: stopped })
@@ -65,7 +78,7 @@ pub spec fn blocks_of(all: [Step]) -> [Block] { all.map(each_step => each_step.b
 
 // A line that's only a comment does nothing, so one can go before the steps and one after them.
 pub proof fn is_safe_between_comments(goal: Goal) {
-  require goal.target.settings.can_move() and goal.target.position.z >= goal.surface
+  require is_reachable(goal)
 
   spec all = blocks_of(steps(goal))
   claim every stopped: Machine {

@@ -11,7 +11,7 @@ spec fn is_entry_at(slot: Entry?, job: [u8], line: Int) -> Bool {
 }
 
 spec fn has_tracked(tracker: Tracker, job: [u8], count: Int) -> Bool {
-  found = entry_lines(job, count, tracker.surface)
+  found = entry_lines(job, count, tracker.surface, tracker.in_cut)
   after_lines(job, count) returns machine
     and tracker.machine == machine
     and highest_by(job, count) returns highest
@@ -27,18 +27,18 @@ spec fn has_tracked(tracker: Tracker, job: [u8], count: Int) -> Bool {
     }
 }
 
-proof fn tracks_lines(job: [u8], count: Int, requested: LineNumber, surface: Length) {
+proof fn tracks_lines(job: [u8], count: Int, requested: LineNumber, surface: Length, in_cut: Bool) {
   require job.size <= Size.max_items() and 0 <= count <= requested
   decreases count
-  claim if first_lines(job, count, requested, surface, false) returns tracker {
-    tracker.surface == surface and has_tracked(tracker, job, count)
+  claim if first_lines(job, count, requested, surface, in_cut) returns tracker {
+    tracker.surface == surface and tracker.in_cut == in_cut and has_tracked(tracker, job, count)
   }
 
-  if count > 0 { tracks_lines(job, count - 1, requested, surface) }
+  if count > 0 { tracks_lines(job, count - 1, requested, surface, in_cut) }
 }
 
-proof fn runs_again(job: [u8], line: Int, surface: Length) {
-  require line >= 1 and enters_wood(job, line, surface)
+proof fn runs_again(job: [u8], line: Int, surface: Length, in_cut: Bool) {
+  require line >= 1 and is_entry(job, line, surface, in_cut)
   claim after_line(entry_machine(job, line), job, line) == after_lines(job, line)
 }
 
@@ -52,7 +52,8 @@ proof fn starts_in_order(job: [u8], last: Int) {
 // Any safe opening for the tracker's entry meets the request.
 pub proof fn is_met(request: Request, job: [u8], tracker: Tracker, entry: Entry, opening: [u8]) {
   require job.size <= Size.max_items()
-  require plain_survey(job, request.line, request.surface, false) returns found and found == tracker
+  require plain_survey(job, request.line, request.surface, request.in_cut) returns found
+    and found == tracker
 
   spec clearance = request.clearance else tracker.highest
   spec goal = Goal {
@@ -60,6 +61,7 @@ pub proof fn is_met(request: Request, job: [u8], tracker: Tracker, entry: Entry,
     clearance,
     surface: tracker.surface,
     longest_wait: entry.longest_wait,
+    plunge_feed: request.plunge_feed,
   }
 
   require tracker.entry(request.back) == entry and clearance > tracker.surface
@@ -69,22 +71,28 @@ pub proof fn is_met(request: Request, job: [u8], tracker: Tracker, entry: Entry,
   claim request.is_met_by(job, opening, entry.line.offset)
   claim request.may_pass_pause or is_after_pauses(job, entry.line.offset, request.line)
 
-  tracks_lines(job, request.line, request.line, request.surface)
-  prove entry_lines(job, request.line, request.surface).get(request.back) == entry.line.number
-  runs_again(job, entry.line.number, request.surface)
+  tracks_lines(job, request.line, request.line, request.surface, request.in_cut)
+  prove request.chosen_line(job) == entry.line.number
+  runs_again(job, entry.line.number, request.surface, request.in_cut)
   starts_in_order(job, entry.line.number)
 }
 
-// The tracker shows whether a request is possible, and which pause is the latest.
+// The tracker shows whether a request is possible, and what bars it if it isn't.
 pub proof fn can_plan(request: Request, job: [u8], tracker: Tracker) {
   require job.size <= Size.max_items()
-  require plain_survey(job, request.line, request.surface, false) returns found and found == tracker
+  require plain_survey(job, request.line, request.surface, request.in_cut) returns found
+    and found == tracker
   claim request.is_possible(job)
     == (tracker.entry(0) is not none
       and tracker.entry(request.back) is some(entry)
       and (request.clearance else tracker.highest) > tracker.surface
+      and not tracker.is_stalled(entry)
       and (request.may_pass_pause or tracker.pause_since(entry) is none))
   claim (tracker.latest_pause else 0) == latest_pause_by(job, request.line)
+  claim if tracker.entry(request.back) is some(entry) and tracker.is_stalled(entry) {
+    request.is_stalled_at(job, entry.line.number)
+      == ((request.clearance else tracker.highest) > tracker.surface)
+  }
 
-  tracks_lines(job, request.line, request.line, request.surface)
+  tracks_lines(job, request.line, request.line, request.surface, request.in_cut)
 }
