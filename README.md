@@ -1,7 +1,8 @@
 # restart
 
 Your bit snapped halfway through a job. Give `restart` the job and the line that the machine had
-reached, and it writes a program that picks up where the tool last entered the wood.
+reached, and it writes a program that picks up where the tool last entered the wood, or, if you ask,
+inside the cut.
 
 It reads the invented machine language below. That looks like G-code, but **don't run its output on
 a real G-code controller**: among other things, it overwrites every work offset.
@@ -70,7 +71,57 @@ only use it if the exit code is 0.
 - `> JOB` makes the shell empty the job before the command can refuse, so `--out` is the safe way to
   save.
 
-A job of ten million lines (273 MB) takes about 0.6 seconds, and about 1 MB of memory.
+A job of ten million lines (273 MB) takes about 0.6 seconds, and about 1 MB of memory. With
+`--in-cut` it takes about a tenth longer.
+
+## Coming down gently, and picking up inside a cut
+The preamble usually comes down at the speed of the move that it restarts with. With `--plunge FEED`
+it comes down by a `G1` at FEED, or at that move's feed if it's slower and isn't a rapid. It then
+restores the job's feed. FEED is in millimetres a minute, whatever the job's units, and is above 0.
+
+A carved relief may enter the wood once and stay there for hours. `--in-cut` lowers the new bit into
+what's already cut, and goes on from there. It needs `--plunge`, except with `--list`:
+
+    $ tmp/restart examples/relief.nc 9 --in-cut --plunge 300
+    (Restart from line 9)
+    G21 G53 G0 Z15                  (rise to clearance height)
+    T1 M6                           (load and measure the new bit)
+    S18000 M3 M8                    (restore the spindle and the extractor)
+    G4 P5                           (let the spindle reach its speed)
+    G53 G0 X120 Y100                (travel to the entry point)
+    G53 G1 Z-3.5 F300               (come down into the cut)
+    F3000                           (restore the feed)
+    G10 P1 X100 Y100 Z0             (restore the origin of G54)
+    G10 P2 X0 Y0 Z0                 (restore the origin of G55)
+    G10 P3 X0 Y0 Z0                 (restore the origin of G56)
+    G10 P4 X0 Y0 Z0                 (restore the origin of G57)
+    G10 P5 X0 Y0 Z0                 (restore the origin of G58)
+    G10 P6 X0 Y0 Z0                 (restore the origin of G59)
+    G52 X0 Y0 Z0                    (restore the shift)
+    G21 G90 G54 G1 T1               (restore the modes and the next bit)
+    (The job goes on from its line 9)
+    Y1
+    X10 Z-2.25
+    G0 Z15
+    M30
+    $ tmp/restart examples/relief.nc 9 --in-cut --list
+    --back 0: line 9, at X120 Y100 Z-3.5, with T1
+    --back 1: line 7, at X110 Y100 Z-2, with T1
+    --back 2: line 6, at X100 Y100 Z-1, with T1
+    --back 3: line 5, at X100 Y100 Z15, with T1
+
+A *cut* is a line whose move, of any kind, ends below the surface, from the job's first entry point
+on. The restart is the latest cut at or before your line, and that whole move is repeated. `--back`
+and `--list` count the last 16 cuts, and the list says where each one starts. The rules above for
+clearance, pauses and the spindle's wait apply, with the cut's line in place of the entry's. If the
+cut starts below the surface, and its move has the spindle stopped or at S0, it's refused.
+
+**Take care with `--in-cut`:**
+
+- Everything before the chosen line is taken as already cut. If the bit broke earlier than you
+  noticed, give an earlier line.
+- The command can't tell that a bit undercuts, as a dovetail or keyhole bit does. Coming straight
+  down would spoil such a slot.
 
 ## The machine language
 A line holds words, in any order. A word is a letter, in either case, and then a number with up to 9
@@ -107,30 +158,35 @@ They also suppose that the job doesn't change while it's read. A restart is an *
 the preamble and its two comments, followed by the job from some byte on.
 
 **Proved,** for any job, from the file's bytes to the opening's text. src/rules.stet and
-src/safety.stet state the rules for a restart.
+src/safety.stet state the rules for a restart. With `--in-cut`, "the entry" is the chosen cut.
 
 - The scan runs each line through the requested one, once and in order, however the file is cut into
   chunks. It refuses the job at the first mistake, or if it ends too soon, and for nothing else.
 - Reading whole words at once gives the same words and the same mistakes as reading single bytes.
   Both read a number such as `-12.345` exactly.
-- The job goes on from the first byte of the latest entry point, or of the one that `--back` names.
-  Choosing it only fails if there's no such entry, the clearance isn't above the surface, or it goes
-  back past a pause without `--past-pause`.
-- Without that flag, no line from the entry's through the requested one has an `M0`, so the job goes
-  on from after every pause that the machine had reached. A refusal for a pause is for the latest
-  one, and only comes if the restart is possible with the flag.
+- The job goes on from the first byte of the latest entry point (or cut, with `--in-cut`), or of the
+  one that `--back` names. Choosing it only fails if there's no such entry, the clearance isn't
+  above the surface, it starts in the wood with the spindle stopped or at S0, or it goes back past a
+  pause without `--past-pause`.
+- A refusal for the spindle names the chosen line, and only comes if nothing else but a pause
+  refuses the restart.
+- Without `--past-pause`, no line from the entry's through the requested one has an `M0`, so the job
+  goes on from after every pause that the machine had reached. A refusal for a pause is for the
+  latest one, and only comes if the restart is possible with the flag.
 - The opening's text reads back as the steps that were meant. From any state that the machine was
   stopped in:
   - The tool only moves sideways, or has its bit changed, at clearance height or above.
-  - No step ends in the wood, makes an arc, or stops the job.
+  - No step makes an arc, stops the job, or ends lower than the entry's start.
+  - No step ends in the wood without `--in-cut`. With it, the bit only gets there by a `G1` straight
+    down from clearance height to exactly the entry's start, with the spindle turning.
   - No step ends above clearance height, or above the entry's start if that's higher.
   - The spindle isn't started until the bit has been changed.
   - The tool only comes down below clearance height once the new bit is loaded, the spindle and the
     extractor are restored, and the spindle has had 5 seconds, or the longest single `G4` before the
     entry's line if that's longer. No step waits longer than that.
-  - It comes down below clearance height no faster than the entry's own move.
+  - It comes down below clearance height no faster than the entry's own move, or than `--plunge`.
   - The position and every setting end up as the entry has them, and the entry's line then leaves
-    the machine exactly as it did in the original.
+    the machine exactly as it did in the original. So the plunge feed doesn't linger.
 - A restart or a list is only saved or printed after a check that it isn't going to the job.
 - Scanning a chunk allocates no memory, and no job under 2^56 bytes makes the command's own code
   crash.
@@ -139,16 +195,18 @@ src/safety.stet state the rules for a restart.
 
 - That the picture of the language matches the table above, including comments, lower case, what
   counts as a mistake, and numbers such as `+1` or `.5`. The tests restart generated jobs from every
-  line, with `--clearance` and `--back` too, and compare each move with the original's on a separate,
-  plain model of the router. That model also checks the spindle's wait, and which restarts need
-  `--past-pause`. The tests plant each kind of mistake too, and endings.
+  line, with `--clearance`, `--back`, `--plunge` and `--in-cut` too, and compare each move with the
+  original's on a separate, plain model of the router. That model also checks the spindle's wait,
+  and which restarts need `--past-pause`. The tests plant each kind of mistake too, and endings.
+- That the plunge is no slower than it has to be, and the wording of the opening's comments.
 - Sending the opening to the output, and then each piece of the rest. It's proved that the rest is
   read from the right byte, with no limit on its length.
 - The command line, `--list` and the pauses that it names, the messages and the exit codes, and that
   a refusal writes no program.
 - That messages aren't written into the job, once the command line has been understood.
 - That a saved restart is whole or isn't there, even if the power is cut.
-- That the whole command's memory stays small. A test scans and copies a 6 MB job under a cap of 1 MB.
+- That the whole command's memory stays small. A test scans and copies a 6 MB job under a cap of 1 MB,
+  with `--plunge` and `--in-cut` too.
 
 **Checked on every run:** that the job's size, modification time and status change time stay the
 same. An edit that changes none of them isn't noticed. That can happen on a disk with coarse times,
