@@ -1,7 +1,10 @@
 # Notes
 
 ## Open questions about the spec
-None.
+Where should the quick move stop if `--approach MM` is less than the depth at which a cut starts?
+The ticket says MM above the start, but with `--in-cut` that's a rapid move into the wood, which
+rule 9 forbids. So it stops at the surface, and the rest is at the plunge feed. That leaves no gap
+above the wood. Would you rather it stopped MM above the surface there?
 
 ## Rules that must always hold
 1. No cut is skipped, and no more is repeated than has to be: the restart is the latest entry point
@@ -19,7 +22,10 @@ None.
    job's longest wait before the chosen line if that's longer.
 9. The preamble only takes the new bit into the wood with `--in-cut`. It then goes straight down
    from clearance height, turning and up to speed, no faster than my plunge feed, and stops exactly
-   where the original had the tool before the chosen line.
+   where the original had the tool before the chosen line. `--approach` only speeds up the part of
+   that descent that's through the air, and never any below the surface.
+10. The quick move of `--approach MM` only starts once the new bit is loaded and the spindle has had
+    its wait, and it never ends less than MM above the chosen move's start.
 
 ## Other rules that a user would notice
 - The machine language is the one in README.md, and no real controller's. A job starts at X0 Y0 Z0
@@ -50,7 +56,8 @@ None.
   `--list` both name the latest pause.
 - A line past the end of the file, or past M2 or M30, is refused, since the machine never ran it.
 - An arc's end isn't checked against its centre.
-- `--list` takes no notice of `--back`, `--clearance`, `--past-pause` or a valid `--plunge`.
+- `--list` takes no notice of `--back`, `--clearance`, `--past-pause`, or a valid `--plunge` or
+  `--approach`.
 - The job has to be a regular file, and not a pipe. If it changes during a run, the run fails.
   Renaming it, replacing it or changing its permissions counts as a change.
 - Neither `--out` nor the output that's printed can go to the job itself, as with `>> JOB`. If
