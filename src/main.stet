@@ -7,7 +7,7 @@ import io
 import system
 import tasks
 import ./entries { Back, LineNumber, Tracker }
-import ./numbers { Feed, Length }
+import ./numbers { Feed, Gap, Length }
 import ./restart { Refusal, Restart }
 import ./rules { Request }
 import ./survey { BadJob, Survey, plain_survey }
@@ -33,6 +33,7 @@ spec fn is_known_not_to_be_job(place: Path) -> Bool {
 
 type Height = Decimal(6) where -1_000_000_000 < it < 1_000_000_000
 type Speed = Decimal(6) where 0 < it < 1_000_000_000
+type Distance = Decimal(6) where 0 < it < 1_000_000_000
 
 // Writes a program that picks up a router job from where its bit broke.
 data Options {
@@ -45,6 +46,7 @@ data Options {
   past_pause: Bool,     // allow going back past an M0, once the work is as it was before it
   clearance: Height?,   // the Z to travel at (default: the highest that the job has been)
   plunge: Speed?,       // come down no faster than this many millimetres a minute
+  approach: Distance?,  // first come down quickly through the air, to this far above the entry
   surface: Height = 0,  // the Z of the top of the wood
 }
   where not list or out is none, "--list prints, so it can't go with --out",
@@ -56,12 +58,15 @@ Options is cli.Cli {
   out as "-o --out FILE",
   clearance as "--clearance MM",
   plunge as "--plunge FEED",
+  approach as "--approach MM",
   surface as "--surface MM"
 }
 
 fn to_length(height: Height) -> Length { height.units }
 
 fn Options.plunge_feed(self) -> Feed? { (try @plunge).units }
+
+fn Options.approach_gap(self) -> Gap? { (try @approach).units }
 
 // This is longer than one step of the clock that gives files their times, except on a FAT disk.
 const disk_tick = 20ms
@@ -133,7 +138,7 @@ fn Options.plan(self, tracker: Tracker) -> Restart {
   proved require not @list and tracker.in_cut == @in_cut
 
   clearance = @clearance.map(height => to_length(height))
-  restart.plan(tracker, @back, clearance, @past_pause, @plunge_feed())
+  restart.plan(tracker, @back, clearance, @past_pause, @plunge_feed(), @approach_gap())
 }
 
 fn prepare(job: io.File, options: Options) -> Program {

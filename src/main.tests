@@ -663,6 +663,200 @@ test "a list of cuts takes no notice of the spindle or of --plunge" with scenari
   })
 }
 
+const two_slots = """
+  G10 P1 X100 Y100 Z0
+  S18000 M3 M8
+  G0 Z15
+  X0 Y0
+  Z2
+  G1 Z-6 F600
+  X250 F3000
+  G0 Z15
+  X300
+  Z3
+  G1 Z-6 F600
+  X550 F3000
+  G0 Z15
+  M30
+
+  """
+
+test "--approach comes down quickly, and leaves the last of the way to the plunge" with scenarios {
+  with_tool(() => {
+    write_file("job", two_slots)
+    expect run_command("job 7 --clearance 120 --plunge 100 --approach 5") == printed("""
+      (Restart from line 6)
+      G21 G53 G0 Z120                 (rise to clearance height)
+      T1 M6                           (load and measure the new bit)
+      S18000 M3 M8                    (restore the spindle and the extractor)
+      G4 P5                           (let the spindle reach its speed)
+      G53 G0 X100 Y100                (travel to the entry point)
+      G53 G0 Z7                       (come down quickly)
+      G53 G1 Z2 F100                  (come down to where the entry starts)
+      F600                            (restore the feed)
+      G10 P1 X100 Y100 Z0             (restore the origin of G54)
+      G10 P2 X0 Y0 Z0                 (restore the origin of G55)
+      G10 P3 X0 Y0 Z0                 (restore the origin of G56)
+      G10 P4 X0 Y0 Z0                 (restore the origin of G57)
+      G10 P5 X0 Y0 Z0                 (restore the origin of G58)
+      G10 P6 X0 Y0 Z0                 (restore the origin of G59)
+      G52 X0 Y0 Z0                    (restore the shift)
+      G21 G90 G54 G1 T1               (restore the modes and the next bit)
+      (The job goes on from its line 6)
+      G1 Z-6 F600
+      X250 F3000
+      G0 Z15
+      X300
+      Z3
+      G1 Z-6 F600
+      X550 F3000
+      G0 Z15
+      M30
+
+      """)
+  })
+}
+
+test "the approach is in millimetres, even if the job is in inches" with scenarios {
+  with_tool(() => {
+    write_file(
+      "job",
+      """
+        G20 G10 P2 X4 Y8 Z0.75
+        G55 T2 M6
+        S16000 M3 M8
+        G4 P8
+        G0 Z1
+        X1 Y1
+        G91 Z-0.9
+        G1 Z-0.35 F20
+        X6 F80
+        G0 Z1.25
+        M2
+
+        """,
+    )
+    expect run_command("job 9 --surface 19.05 --approach 1.5") == printed("""
+      (Restart from line 8)
+      G21 G53 G0 Z44.45               (rise to clearance height)
+      T2 M6                           (load and measure the new bit)
+      S16000 M3 M8                    (restore the spindle and the extractor)
+      G4 P8                           (let the spindle reach its speed)
+      G53 G0 X127 Y228.6              (travel to the entry point)
+      G53 G0 Z23.09                   (come down quickly)
+      G53 G1 Z21.59 F508              (come down to where the entry starts)
+      G10 P1 X0 Y0 Z0                 (restore the origin of G54)
+      G10 P2 X101.6 Y203.2 Z19.05     (restore the origin of G55)
+      G10 P3 X0 Y0 Z0                 (restore the origin of G56)
+      G10 P4 X0 Y0 Z0                 (restore the origin of G57)
+      G10 P5 X0 Y0 Z0                 (restore the origin of G58)
+      G10 P6 X0 Y0 Z0                 (restore the origin of G59)
+      G52 X0 Y0 Z0                    (restore the shift)
+      G20 G91 G55 G1 T2               (restore the modes and the next bit)
+      (The job goes on from its line 8)
+      G1 Z-0.35 F20
+      X6 F80
+      G0 Z1.25
+      M2
+
+      """)
+  })
+}
+
+// Checks that the approach adds a quick move to this height, and changes nothing else.
+fn check_quick_move(arguments: Str, approach: Str, z: Str) {
+  travel = "(travel to the entry point)\n"
+  quick_move = "G53 G0 Z{z}".pad_end(32) + "(come down quickly)\n"
+  usual = run_command(arguments).stdout
+  expect usual.contains(travel)
+  expect run_command("{arguments} --approach {approach}")
+    == printed(usual.replace(travel, travel + quick_move))
+}
+
+test "the quick move is left out unless it ends below the height of travel" with scenarios {
+  with_tool(() => {
+    write_file("job", two_slots)
+    check_quick_move("job 12 --back 1", approach: "12.999999", z: "14.999999")
+    for (arguments, approach) in [
+      ("job 12 --plunge 100", "12"),
+      ("job 12 --clearance 1", "0.000001"),
+      ("job 12 --clearance 999999999.999999", "999999999.999999"),
+    ] {
+      usual = run_command(arguments).stdout
+      expect run_command("{arguments} --approach {approach}") == printed(usual)
+    }
+  })
+}
+
+test "the quick move is written even if the rest of the way is rapid too" with scenarios {
+  with_tool(() => {
+    write_file("job", "S12000 M3\nG0 Z20\nX40 Y10\nZ4\nZ-1\nG1 X90 F1500\nG0 Z20\nM30\n")
+    expect run_command("job 6 --approach 2") == printed("""
+      (Restart from line 5)
+      G21 G53 G0 Z20                  (rise to clearance height)
+      T1 M6                           (load and measure the new bit)
+      S12000 M3 M9                    (restore the spindle and the extractor)
+      G4 P5                           (let the spindle reach its speed)
+      G53 G0 X40 Y10                  (travel to the entry point)
+      G53 G0 Z6                       (come down quickly)
+      G53 G0 Z4 F0                    (come down to where the entry starts)
+      {zero_offsets}
+      G21 G90 G54 G0 T1               (restore the modes and the next bit)
+      (The job goes on from its line 5)
+      Z-1
+      G1 X90 F1500
+      G0 Z20
+      M30
+
+      """)
+  })
+}
+
+test "with --in-cut, the quick move stops above the chosen cut's start" with scenarios {
+  with_tool(() => {
+    write_file("job", two_slots)
+    check_quick_move("job 11 --in-cut --plunge 300 --clearance 60", approach: "0.5", z: "3.5")
+
+    // This cut starts at Z-6.
+    check_quick_move("job 12 --in-cut --plunge 300", approach: "8", z: "2")
+    check_quick_move("job 12 --in-cut --plunge 300", approach: "6.000001", z: "0.000001")
+  })
+}
+
+test "the quick move stops at the surface, above a cut that's deeper than MM" with scenarios {
+  with_tool(() => {
+    write_file("job", two_slots)
+    for approach in ["0.000001", "2", "5.999999", "6"] {
+      check_quick_move("job 12 --in-cut --plunge 300", approach, z: "0")
+      check_quick_move("job 12 --in-cut --plunge 300 --surface 2.5", approach, z: "2.5")
+    }
+
+    check_quick_move("job 12 --in-cut --plunge 300 --surface -1", approach: "2", z: "-1")
+  })
+}
+
+test "an approach has to be above 0, and written as a clearance is" with scenarios {
+  with_tool(() => {
+    write_file("job", two_slots)
+    flag = each("", " --list")
+    for approach in ["0", "-1", "0.0000001", "1000000000", "near", ""] {
+      result = run_command("job 7{flag} --approach {approach}")
+      expect result.exit_code == 2 and result.stdout == "" and result.stderr.contains("--approach")
+    }
+  })
+}
+
+test "--list takes no notice of a valid approach" with scenarios {
+  with_tool(() => {
+    write_file("job", two_slots)
+    expect run_command("job 12 --list --approach 5") == printed("""
+      --back 0: line 11, at X400 Y100, with T1
+      --back 1: line 6, at X100 Y100, with T1
+
+      """)
+  })
+}
+
 test "the rest of the job is copied byte for byte" with scenarios {
   with_tool(() => {
     write_file("odd", "Z5\r\nz-1 (é)\r\n\r\nnot a line of any job")

@@ -21,6 +21,9 @@ pub type Feed = Amount where it > 0
 // job.
 pub type Length = Number
 
+// How far one height is above another, in nanometres.
+pub type Gap = Length where it > 0
+
 pub type Units = millimetres | inches
 
 // Returns none if the length is too long for the machine, or isn't a whole number of nanometres.

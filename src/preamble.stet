@@ -5,7 +5,7 @@
 import ./blocks { Block, Fixture, Motion, fixture_count }
 import ./lines { blocks_in, is_comment, is_one_line, joins_lines, skips_spaces }
 import ./machine { Machine, Settings }
-import ./numbers { Amount, Feed, one }
+import ./numbers { Amount, Feed, Length, one }
 import ./safety { Goal, Progress }
 
 part proofs/preamble
@@ -18,7 +18,7 @@ pub data Step { block: Block, comment: Text }
 pub fn steps(goal: Goal) -> List<Step> {
   claim every each_step in result { is_comment(each_step.comment) }
 
-  var all = approach(goal)
+  var all = go_to_entry(goal)
   if goal.plunge_feed is not none {
     all.push(step("restore the feed", Block { feed: goal.target.settings.feed }))
   }
@@ -27,7 +27,7 @@ pub fn steps(goal: Goal) -> List<Step> {
   all
 }
 
-fn approach(goal: Goal) -> List<Step> {
+fn go_to_entry(goal: Goal) -> List<Step> {
   Machine { position, settings } = goal.target
 
   // An entry that starts above the clearance height is approached from its own height.
@@ -43,7 +43,7 @@ fn approach(goal: Goal) -> List<Step> {
     "come down to where the entry starts"
   }
 
-  [
+  var all: List<Step> = [
     step("rise to clearance height", Block {
       units: :millimetres,
       action: :table_move,
@@ -63,8 +63,22 @@ fn approach(goal: Goal) -> List<Step> {
       x: position.x,
       y: position.y,
     }),
-    step(descent_comment, Block { action: :table_move, motion, z: position.z, feed }),
   ]
+
+  if quick_stop(goal) is some(z) {
+    all.push(step("come down quickly", Block { action: :table_move, motion: :rapid, z }))
+  }
+
+  all.push(step(descent_comment, Block { action: :table_move, motion, z: position.z, feed }))
+  all
+}
+
+// Returns the height at which the quick move ends, or none if there's no such move. It's only for
+// the air, so above a cut that's deeper than the approach, it stops at the surface.
+fn quick_stop(goal: Goal) -> Length? {
+  approach = try goal.approach
+  z = max(goal.target.position.z + approach, goal.surface)
+  if z < goal.clearance { z } else { none }
 }
 
 // The tool comes down at the speed of the entry's own move, or at the plunge feed if that's slower.

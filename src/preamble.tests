@@ -1,5 +1,5 @@
 import ./machine { Point }
-import ./numbers { Length }
+import ./numbers { Gap }
 import ./scanner { Scanner }
 
 // Runs the text on the machine, and returns where the tool is after each line.
@@ -47,13 +47,14 @@ test "the text takes any stopped machine up, across and down to the target" (
   surface: Length,
   longest_wait: Amount,
   plunge_feed: Feed?,
+  approach: Gap?,
 ) {
   // An entry has just moved, so if it cuts, it has a feed.
   var target = wanted
   if target.settings.feed == 0 { target.settings.motion = :rapid }
 
   var machine = stopped
-  goal = Goal { target, clearance, surface, longest_wait, plunge_feed }
+  goal = Goal { target, clearance, surface, longest_wait, plunge_feed, approach }
   var path = run_text(edit machine, text(goal))
   expect machine == target
 
@@ -61,8 +62,12 @@ test "the text takes any stopped machine up, across and down to the target" (
   var expected: List<Point> = [
     Point { ..stopped.position, z: height },
     Point { ..target.position, z: height },
-    target.position,
   ]
+  if approach is some(gap) and target.position.z + gap < height and surface < height {
+    expected.push(Point { ..target.position, z: max(target.position.z + gap, surface) })
+  }
+
+  expected.push(target.position)
   path.dedup()
   expected.dedup()
   expect path == expected

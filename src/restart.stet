@@ -2,7 +2,7 @@
 import ./blocks { Block }
 import ./entries { Back, Entry, LineNumber, Tracker }
 import ./lines { blocks_in, is_comment, is_one_line, joins_lines }
-import ./numbers { Feed, Length, format }
+import ./numbers { Feed, Gap, Length, format }
 import ./preamble
 import ./safety { Goal }
 
@@ -11,6 +11,7 @@ pub type Restart {
   pub readonly clearance: Length,
   pub readonly surface: Length,
   pub readonly plunge_feed: Feed?,
+  pub readonly approach: Gap?,
 }
   // The tool travels above the wood, to an entry that has a feed if it cuts.
   claim @clearance > @surface and @entry.machine.settings.can_move()
@@ -27,6 +28,7 @@ pub fn Restart.goal(self) -> Goal {
     surface: @surface,
     longest_wait: @entry.longest_wait,
     plunge_feed: @plunge_feed,
+    approach: @approach,
   }
 }
 
@@ -60,6 +62,7 @@ pub fn plan(
   chosen_clearance: Length?,
   may_pass_pause: Bool,
   plunge_feed: Feed?,
+  approach: Gap?,
 ) -> Restart fails Refusal {
   proved require plunge_feed is not none or not tracker.in_cut
   claim succeeds
@@ -85,7 +88,7 @@ pub fn plan(
   if clearance <= tracker.surface { fail :no_clearance }
   if tracker.is_stalled(entry) { fail :not_turning(entry.line.number) }
   if not may_pass_pause and tracker.pause_since(entry) is some(line) { fail :past_pause(line) }
-  Restart { entry, clearance, surface: tracker.surface, plunge_feed }
+  Restart { entry, clearance, surface: tracker.surface, plunge_feed, approach }
 }
 
 // Returns a line for each entry that a restart could use, with the latest first.

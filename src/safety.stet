@@ -5,7 +5,7 @@ import ./blocks { Block }
 import ./lines { blocks_in }
 import ./machine { Machine, Point }
 import ./mistakes { Mistake }
-import ./numbers { Amount, Feed, Length, one }
+import ./numbers { Amount, Feed, Gap, Length, one }
 
 // The machine partway through the lines, with what it doesn't itself remember.
 pub spec data Progress {
@@ -54,6 +54,7 @@ pub data Goal {
   surface: Length,
   longest_wait: Amount,
   plunge_feed: Feed? = none,
+  approach: Gap? = none,  // The tool may come down quickly until it's this far above the target.
 }
 
 // The spindle needs 5 seconds, or the job's longest wait before the entry if that's longer.
