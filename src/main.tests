@@ -1015,7 +1015,7 @@ test "whenever the job is edited, a run gives one version's answer or fails" wit
   })
 }
 
-// What's asked of the command. The heights and the feed are in whole millimetres.
+// What's asked of the command. The lengths and the feed are in whole millimetres.
 data Asked {
   line: Int,
   surface: Int,
@@ -1023,6 +1023,7 @@ data Asked {
   back: Int = 0,
   plunge: Int? = none,
   in_cut: Bool = false,
+  approach: Int? = none,
 }
 
 fn Asked.arguments(self) -> Text {
@@ -1031,6 +1032,7 @@ fn Asked.arguments(self) -> Text {
   if @back > 0 { arguments.add(" --back {@back}") }
   if @plunge is some(feed) { arguments.add(" --plunge {feed}") }
   if @in_cut { arguments.add(" --in-cut") }
+  if @approach is some(gap) { arguments.add(" --approach {gap}") }
   arguments
 }
 
@@ -1089,19 +1091,28 @@ fn check_restart(job: [Text], asked: Asked, take stopped: Router) {
 
   var router = stopped
   height = max(clearance, chosen.from[2])
-  approach = router.run(opening)
-  expect approach[0].to[2] == height
-  for index, move in approach {
+  moves = router.run(opening)
+  expect moves[0].to[2] == height
+  for index, move in moves {
     expect move.motion is "G0" | "G1"
     if move.to[2] < surface {
-      expect asked.in_cut and index == approach.size - 1 and move.spindle != "M5" and move.rpm > 0
+      expect asked.in_cut and index == moves.size - 1 and move.spindle != "M5" and move.rpm > 0
     }
 
     if move.from[..2] != move.to[..2] { expect move.from[2] == height and move.to[2] == height }
   }
 
-  descent = approach.last() else panic("a preamble moves the tool")
-  expect descent.from[2] == height and descent.to == chosen.from
+  var slow_from = height
+  if asked.approach is some(gap) and chosen.from[2] + gap * millimetre < height {
+    slow_from = max(chosen.from[2] + gap * millimetre, surface)
+    quick = moves[2]
+    expect quick.motion == "G0" and quick.to == [chosen.from[0], chosen.from[1], slow_from]
+    expect (quick.bit, quick.spindle, quick.rpm) == (chosen.bit, chosen.spindle, chosen.rpm)
+  }
+
+  expect moves.size == if slow_from < height { 4 } else { 3 }
+  descent = moves.last() else panic("a preamble moves the tool")
+  expect descent.from[2] == slow_from and descent.to == chosen.from
   expect opening.any(line => line.ends_with("(come down into the cut)")) == starts_in_wood
   if asked.plunge is some(feed) {
     is_own_slower = chosen.motion != "G0" and chosen.feed < feed * millimetre
@@ -1136,6 +1147,12 @@ fn check_every_line(seed: u64, surface: SampleSurface) {
     check_restart(job, Asked { ..asked, plunge }, stopped)
     check_restart(job, Asked { ..asked, plunge, in_cut: true }, stopped)
     check_restart(job, Asked { line, surface, plunge, in_cut: true }, stopped)
+
+    // These end below, at and above the surface, and the same for the clearance.
+    approach = [1, 2, 30][rng.below(3)]
+    quickly = Asked { ..asked, approach }
+    choices = [quickly, Asked { ..quickly, plunge }, Asked { ..quickly, plunge, in_cut: true }]
+    check_restart(job, choices[rng.below(choices.size)], stopped)
   }
 }
 
@@ -1149,7 +1166,7 @@ test "a restart from any line makes the same moves as the original" (
 
 // A quick run gives the test above only a few jobs.
 test "a restart from any line of thirty fixed jobs does too" with scenarios {
-  set_time_limit(120s)
+  set_time_limit(480s)
   with_tool(() => for seed in 0..30 { check_every_line(u64(seed), seed % 3 - 1) })
 }
 
@@ -1171,7 +1188,11 @@ test "any of the last 16 cuts of a long relief can be chosen" with scenarios {
     write_file("job", job.join("\n") + "\n")
     expect run_command("job 42 --in-cut --list").stdout.lines().size == 16
     for back in 0..16 {
-      check_restart(job, Asked { line: 42, surface: 0, back, plunge: 3000, in_cut: true }, Router())
+      asked = Asked { line: 42, surface: 0, back, plunge: 3000, in_cut: true }
+      check_restart(job, asked, Router())
+
+      // The deeper cuts start more than this far below the surface, and the others less.
+      check_restart(job, Asked { ..asked, approach: 10 }, Router())
     }
   })
 }
@@ -1267,7 +1288,7 @@ test "a job that's far larger than the memory allowed is scanned and copied" wit
   set_time_limit(120s)
   job = "Z5 S9000 M3\nZ-1\n" + "X1 ({"a long comment ".repeat(20)})\n".repeat(20_000)
   scenarios.run(main_in_a_megabyte, autostart: false, files: [("long", job)], () => {
-    for options in ["", " --plunge 100", " --plunge 100 --in-cut"] {
+    for options in ["", " --plunge 100", " --plunge 100 --in-cut", " --approach 1"] {
       expect run_command("long 20002 -o /dev/null{options}") == CommandResult {}
     }
   })
