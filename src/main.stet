@@ -130,6 +130,7 @@ spec fn Options.request(self) -> Request {
     clearance: if @clearance is some(height) { height.units } else { none },
     may_pass_pause: @past_pause,
     plunge_feed: if @plunge is some(speed) { speed.units } else { none },
+    approach: if @approach is some(distance) { distance.units } else { none },
     in_cut: @in_cut,
   }
 }

@@ -5,7 +5,7 @@ import ./entries { Back, Entry, LineNumber, Tracker }
 import ./lines { block_at, start_of }
 import ./machine { Machine }
 import ./mistakes { Mistake }
-import ./numbers { Amount, Feed, Length }
+import ./numbers { Amount, Feed, Gap, Length }
 import ./safety { Goal }
 import ./survey { first_lines, plain_survey }
 
@@ -18,6 +18,7 @@ pub spec data Request {
   clearance: Length?,
   may_pass_pause: Bool,
   plunge_feed: Feed?,
+  approach: Gap?,
   in_cut: Bool,
 }
 
@@ -28,7 +29,14 @@ pub spec fn Request.is_met_by(self, job: [u8], opening: [u8], rest_offset: Int) 
   highest = highest_by(job, @line) catch _ { return false }
   clearance = @clearance else highest
   longest_wait = longest_wait_by(job, line - 1)
-  goal = Goal { target, clearance, surface: @surface, longest_wait, plunge_feed: @plunge_feed }
+  goal = Goal {
+    target,
+    clearance,
+    surface: @surface,
+    longest_wait,
+    plunge_feed: @plunge_feed,
+    approach: @approach,
+  }
 
   // The job goes on from the first byte of the entry that was asked for.
   rest_offset == start_of(job, line)

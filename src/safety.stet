@@ -60,8 +60,20 @@ pub data Goal {
 // The spindle needs 5 seconds, or the job's longest wait before the entry if that's longer.
 pub spec fn Goal.wait(self) -> Int { max(5 * one, @longest_wait) }
 
-// The new bit is turning and at the target. If it has just moved, it came straight down from
-// clearance height, within a plunge feed.
+// The last stretch of the way down begins here. Only an approach puts that below clearance height,
+// and then it's the lowest place in the air that's at least that far above the target.
+spec fn Goal.last_stretch_from(self) -> Int {
+  gap = @approach else return @clearance
+  min(@clearance, max(@surface, @target.position.z + gap))
+}
+
+// Whether an approach was asked for, and this is in the air and at least that far above the target.
+spec fn Goal.allows_speed_at(self, z: Length) -> Bool {
+  @approach is some(gap) and z >= @surface and z - @target.position.z >= gap
+}
+
+// The new bit is turning and at the target. If it has just moved, it came straight down the whole
+// of the last stretch, within a plunge feed.
 spec fn Goal.allows_in_wood(self, before: Progress, after: Progress) -> Bool {
   from = before.machine.position
   Machine { position, settings } = after.machine
@@ -70,7 +82,7 @@ spec fn Goal.allows_in_wood(self, before: Progress, after: Progress) -> Bool {
     and settings.spindle is :forward | :backward
     and settings.rpm > 0
     and (if from != position {
-      from == Point { ..position, z: @clearance }
+      from == Point { ..position, z: @last_stretch_from() }
         and @plunge_feed is some(feed)
         and is_within(after.machine, feed)
     })
@@ -80,6 +92,7 @@ pub spec fn Goal.allows(self, before: Progress, block: Block, after: Progress) -
   from = before.machine.position
   to = after.machine.position
   stays_clear = from.z >= @clearance and to.z >= @clearance
+  drops_below_clearance = to.z < from.z and to.z < @clearance
 
   // Every move is straight, since even an arc that ends where it starts goes sideways.
   (block.i is none and block.j is none)
@@ -95,13 +108,16 @@ pub spec fn Goal.allows(self, before: Progress, block: Block, after: Progress) -
     and (if block.spindle is some(:forward | :backward) or block.rpm is not none {
       after.has_new_bit
     })
-    // The tool only drops below clearance when it's ready to cut, and no faster than the entry or
-    // the plunge feed.
-    and (if to.z < from.z and to.z < @clearance {
-      before.is_ready_to_cut(self)
-        and after.is_ready_to_cut(self)
-        and is_no_faster(after.machine, @target)
+    // The tool only drops below clearance when it's ready to cut.
+    and (if drops_below_clearance { before.is_ready_to_cut(self) and after.is_ready_to_cut(self) })
+    // It's then no faster than the entry or the plunge feed, unless it stops short for an approach.
+    and (if drops_below_clearance and not @allows_speed_at(to.z) {
+      is_no_faster(after.machine, @target)
         and (if @plunge_feed is some(feed) { is_within(after.machine, feed) })
+    })
+    // The last stretch is one move, so no quick move ends within it, even before a rapid entry.
+    and (if to.z < from.z and to.z < @last_stretch_from() {
+      from.z == @last_stretch_from() and to == @target.position
     })
     // No line waits longer than the spindle needs.
     and (if block.action is some(:dwell) { (block.p else 0) <= @wait() })

@@ -9,9 +9,14 @@ spec fn is_reachable(goal: Goal) -> Bool {
     and (position.z >= goal.surface or (goal.plunge_feed is not none and settings.is_turning()))
 }
 
+// This many steps take the tool to the target. A quick move is one more.
+spec fn arrival(goal: Goal) -> Int {
+  if quick_stop(goal) is none { 6 } else { 7 }
+}
+
 // This many steps come before the offsets. After a plunge, one more restores the feed.
 spec fn first_offset(goal: Goal) -> Int {
-  if goal.plunge_feed is none { 6 } else { 7 }
+  arrival(goal) + if goal.plunge_feed is none { 0 } else { 1 }
 }
 
 // What the first `done` steps have achieved.
@@ -32,7 +37,8 @@ spec fn is_ready_for(done: Int, progress: Progress, goal: Goal) -> Bool {
     and (if done >= 5 {
       position.x == target.position.x and position.y == target.position.y
     })
-    and (if done >= 6 { position.z == target.position.z })
+    and (if 6 <= done < arrival(goal) { quick_stop(goal) == position.z })
+    and (if done >= arrival(goal) { position.z == target.position.z })
     and (if offsets_done >= 0 { settings.feed == wanted.feed })
     and (every fixture in 0..fixture_count {
       if offsets_done > fixture { settings.origins[fixture] == wanted.origins[fixture] }

@@ -62,6 +62,7 @@ pub proof fn is_met(request: Request, job: [u8], tracker: Tracker, entry: Entry,
     surface: tracker.surface,
     longest_wait: entry.longest_wait,
     plunge_feed: request.plunge_feed,
+    approach: request.approach,
   }
 
   require tracker.entry(request.back) == entry and clearance > tracker.surface
