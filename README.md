@@ -123,6 +123,29 @@ cut starts below the surface, and its move has the spindle stopped or at S0, it'
 - The command can't tell that a bit undercuts, as a dovetail or keyhole bit does. Coming straight
   down would spoil such a slot.
 
+## Coming down quickly through the air
+From a tall clearance, a gentle plunge takes a long time. With `--approach MM`, a rapid move first
+takes the new bit straight down to MM above the start of the chosen move, once the spindle has had
+its wait. The usual line covers the rest of the way. MM is in millimetres, whatever the job's units,
+and is above 0. It goes with any of the other options, or alone:
+
+    $ tmp/restart examples/panel.nc 12 --clearance 120 --plunge 100 --approach 5 | head -n 9
+    (Restart from line 11)
+    G21 G53 G0 Z120                 (rise to clearance height)
+    T2 M6                           (load and measure the new bit)
+    S18000 M3 M8                    (restore the spindle and the extractor)
+    G4 P5                           (let the spindle reach its speed)
+    G53 G0 X279.4 Y279.4            (travel to the entry point)
+    G53 G0 Z7.54                    (come down quickly)
+    G53 G1 Z2.54 F100               (come down to where the entry starts)
+    F508                            (restore the feed)
+
+The quick move is left out if it wouldn't end below the height at which the tool travels.
+
+**It never goes into the wood.** With `--in-cut`, if the cut starts more than MM below the surface,
+the quick move stops at the surface. That leaves no gap, so check `--surface`, or give an MM that's
+more than the cut's depth.
+
 ## The machine language
 A line holds words, in any order. A word is a letter, in either case, and then a number with up to 9
 digits before its point and 6 after it. `(Comments)` close on their own line, and `;` starts one that
@@ -178,13 +201,16 @@ src/safety.stet state the rules for a restart. With `--in-cut`, "the entry" is t
   - The tool only moves sideways, or has its bit changed, at clearance height or above.
   - No step makes an arc, stops the job, or ends lower than the entry's start.
   - No step ends in the wood without `--in-cut`. With it, the bit only gets there by a `G1` straight
-    down from clearance height to exactly the entry's start, with the spindle turning.
+    down to exactly the entry's start, with the spindle turning. That begins at clearance height, or
+    where the quick move of `--approach` ends.
   - No step ends above clearance height, or above the entry's start if that's higher.
   - The spindle isn't started until the bit has been changed.
   - The tool only comes down below clearance height once the new bit is loaded, the spindle and the
     extractor are restored, and the spindle has had 5 seconds, or the longest single `G4` before the
     entry's line if that's longer. No step waits longer than that.
-  - It comes down below clearance height no faster than the entry's own move, or than `--plunge`.
+  - It comes down below clearance height no faster than the entry's own move, or than `--plunge`,
+    apart from the quick move of `--approach MM`. That one waits for the bit and the spindle too, and
+    never ends in the wood, or less than MM above the entry's start.
   - The position and every setting end up as the entry has them, and the entry's line then leaves
     the machine exactly as it did in the original. So the plunge feed doesn't linger.
 - A restart or a list is only saved or printed after a check that it isn't going to the job.
@@ -195,10 +221,12 @@ src/safety.stet state the rules for a restart. With `--in-cut`, "the entry" is t
 
 - That the picture of the language matches the table above, including comments, lower case, what
   counts as a mistake, and numbers such as `+1` or `.5`. The tests restart generated jobs from every
-  line, with `--clearance`, `--back`, `--plunge` and `--in-cut` too, and compare each move with the
-  original's on a separate, plain model of the router. That model also checks the spindle's wait,
-  and which restarts need `--past-pause`. The tests plant each kind of mistake too, and endings.
-- That the plunge is no slower than it has to be, and the wording of the opening's comments.
+  line, with `--clearance`, `--back`, `--plunge`, `--in-cut` and `--approach` too, and compare each
+  move with the original's on a separate, plain model of the router. That model also checks the
+  spindle's wait, and which restarts need `--past-pause`. The tests plant each kind of mistake too,
+  and endings.
+- That the plunge is no slower than it has to be, that the quick move is a rapid one and is left out
+  when it has nowhere to go, and the wording of the opening's comments.
 - Sending the opening to the output, and then each piece of the rest. It's proved that the rest is
   read from the right byte, with no limit on its length.
 - The command line, `--list` and the pauses that it names, the messages and the exit codes, and that
@@ -206,7 +234,7 @@ src/safety.stet state the rules for a restart. With `--in-cut`, "the entry" is t
 - That messages aren't written into the job, once the command line has been understood.
 - That a saved restart is whole or isn't there, even if the power is cut.
 - That the whole command's memory stays small. A test scans and copies a 6 MB job under a cap of 1 MB,
-  with `--plunge` and `--in-cut` too.
+  with `--plunge`, `--in-cut` and `--approach` too.
 
 **Checked on every run:** that the job's size, modification time and status change time stay the
 same. An edit that changes none of them isn't noticed. That can happen on a disk with coarse times,
