@@ -181,41 +181,45 @@ They also suppose that the job doesn't change while it's read. A restart is an *
 the preamble and its two comments, followed by the job from some byte on.
 
 **Proved,** for any job, from the file's bytes to the opening's text. src/rules.stet and
-src/safety.stet state the rules for a restart. With `--in-cut`, "the entry" is the chosen cut.
+src/safety.stet state the rules for a restart. With `--in-cut`, "the entry" is the chosen cut. "The
+wood" is whatever is below `--surface`, and nothing proves that clearance height clears your clamps.
 
 - The scan runs each line through the requested one, once and in order, however the file is cut into
   chunks. It refuses the job at the first mistake, or if it ends too soon, and for nothing else.
 - Reading whole words at once gives the same words and the same mistakes as reading single bytes.
   Both read a number such as `-12.345` exactly.
-- The job goes on from the first byte of the latest entry point (or cut, with `--in-cut`), or of the
-  one that `--back` names. Choosing it only fails if there's no such entry, the clearance isn't
-  above the surface, it starts in the wood with the spindle stopped or at S0, or it goes back past a
-  pause without `--past-pause`.
-- A refusal for the spindle names the chosen line, and only comes if nothing else but a pause
-  refuses the restart.
-- Without `--past-pause`, no line from the entry's through the requested one has an `M0`, so the job
-  goes on from after every pause that the machine had reached. A refusal for a pause is for the
-  latest one, and only comes if the restart is possible with the flag.
-- The opening's text reads back as the steps that were meant. From any state that the machine was
-  stopped in:
-  - The tool only moves sideways, or has its bit changed, at clearance height or above.
-  - No step makes an arc, stops the job, or ends lower than the entry's start.
-  - No step ends in the wood without `--in-cut`. With it, the bit only gets there by a `G1` straight
-    down to exactly the entry's start, with the spindle turning. That begins at clearance height, or
-    where the quick move of `--approach` ends.
-  - No step ends above clearance height, or above the entry's start if that's higher.
-  - The spindle isn't started until the bit has been changed.
-  - The tool only comes down below clearance height once the new bit is loaded, the spindle and the
-    extractor are restored, and the spindle has had 5 seconds, or the longest single `G4` before the
-    entry's line if that's longer. No step waits longer than that.
-  - It comes down below clearance height no faster than the entry's own move, or than `--plunge`,
-    apart from the quick move of `--approach MM`. That one waits for the bit and the spindle too, and
-    never ends in the wood, or less than MM above the entry's start.
-  - The position and every setting end up as the entry has them, and the entry's line then leaves
-    the machine exactly as it did in the original. So the plunge feed doesn't linger.
+- The job goes on from the first byte of the latest entry, or of the one that `--back` names.
+  Choosing it only fails if there's no such entry, the clearance isn't above the surface, it starts
+  in the wood with the spindle stopped or at S0, or it goes back past a pause without `--past-pause`.
+- A refusal for the spindle names the chosen line, and a refusal for a pause names the latest pause.
+  Every other reason to refuse comes first, then the spindle, and then a pause.
+- Without `--past-pause`, the job goes on from after every pause up to and including the line that
+  you gave. **If the machine got further than that line, a later pause isn't noticed.**
 - A restart or a list is only saved or printed after a check that it isn't going to the job.
 - Scanning a chunk allocates no memory, and no job under 2^56 bytes makes the command's own code
   crash.
+
+**Proved of the opening,** as it's written, from any state that the machine was stopped in:
+
+- The tool only moves sideways, or has its bit changed, at clearance height or above.
+- No step makes an arc, stops the job, or ends lower than the entry's start.
+- No step ends above clearance height, or above the entry's start if that's higher.
+- The spindle isn't started until the bit has been changed.
+- The tool only comes down below clearance height once the new bit is loaded, the spindle and the
+  extractor are set as the entry has them, and the spindle has had its wait. That's 5 seconds, or the
+  longest single `G4` before the entry's line if that's longer. No step waits longer than that.
+- The quick move of `--approach MM` waits for all of that too. It never ends less than MM above the
+  entry's start, or in the wood, though it may end right at the surface.
+- Any other move down below clearance height is no faster than the entry's own move, which may be a
+  rapid one. If you give `--plunge`, it's no faster than that either.
+- No step ends in the wood without `--in-cut`. With it, the bit only gets there by one `G1` straight
+  down to exactly the entry's start, with the spindle turning. That move begins at clearance height,
+  or where the quick move ends.
+- The position and every setting end up as the entry has them, and the entry's line then leaves the
+  machine exactly as it did in the original. So the plunge feed doesn't linger.
+
+The limits above end with the opening. The job's own lines, from the entry's on, run as they're
+written, so they may come down faster than `--plunge`, or change the bit below clearance height.
 
 **Only tested:**
 
@@ -231,7 +235,8 @@ src/safety.stet state the rules for a restart. With `--in-cut`, "the entry" is t
   read from the right byte, with no limit on its length.
 - The command line, `--list` and the pauses that it names, the messages and the exit codes, and that
   a refusal writes no program.
-- That messages aren't written into the job, once the command line has been understood.
+- That messages aren't written into the job. `--help` and the message for a wrong command line are
+  exceptions: they go wherever the shell sends them, even to the job.
 - That a saved restart is whole or isn't there, even if the power is cut.
 - That the whole command's memory stays small. A test scans and copies a 6 MB job under a cap of 1 MB,
   with `--plunge`, `--in-cut` and `--approach` too.
