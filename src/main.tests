@@ -79,6 +79,41 @@ test "the clearance and the surface can be given" with scenarios {
   })
 }
 
+// Its Z zero is on top of an 18 mm board, so its Z15 is Z33 on the table.
+const thick_board = """
+  G10 P1 Z18
+  S18000 M3
+  G0 Z15
+  X50
+  Z2
+  G1 Z-6 F600
+  X100
+  Z-12
+  X50
+  Z-18.2
+  X100
+
+  """
+
+fn refused_for_clearance(highest: Str) -> CommandResult {
+  refused(
+    1,
+    "the job has been up to Z{highest}, so --clearance can't be lower "
+      + "(it's in millimetres on the table)",
+  )
+}
+
+test "a clearance can't be lower than the job has been, though a list ignores it" with scenarios {
+  with_tool(() => {
+    write_file("job", thick_board)
+    expect run_command("job 11 --clearance 15") == refused_for_clearance("33")
+    expect run_command("job 11 --clearance 32.999999") == refused_for_clearance("33")
+    expect run_command("job 11 --clearance 33") == printed(run_command("job 11").stdout)
+    expect run_command("job 11 --clearance 15 --list")
+      == printed(run_command("job 11 --list").stdout)
+  })
+}
+
 test "an earlier entry can be listed and chosen" with scenarios {
   with_tool(() => {
     expect run_command("panel 12 --list").stdout == """
