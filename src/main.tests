@@ -1102,6 +1102,12 @@ fn check_restart(job: [Text], asked: Asked, take stopped: Router) {
     return
   }
 
+  if clearance < highest {
+    z = "{highest / millimetre}.{(highest % millimetre).zero_pad(7)}".without_trailing_zeros()
+    expect result == refused_for_clearance(z) and without_flag == result
+    return
+  }
+
   (entry, chosen) = entries[asked.back]
   starts_in_wood = chosen.from[2] < surface
   if starts_in_wood and (chosen.spindle == "M5" or chosen.rpm == 0) {
@@ -1171,8 +1177,8 @@ fn check_every_line(seed: u64, surface: SampleSurface) {
   for line in 1..=40 {
     check_restart(job, Asked { line, surface }, stopped)
 
-    // These are below, at and above the surface, and below and above the start of an entry.
-    clearances: List<Int?> = [none, -1, 0, 1, 2, 30, 500]
+    // These are below, at and above the surface, and below and above the job's highest point.
+    clearances: List<Int?> = [none, none, -1, 0, 1, 2, 30, 100, 500, 9000]
     clearance = clearances[rng.below(clearances.size)]
     asked = Asked { line, surface, clearance, back: rng.below(3) }
     check_restart(job, asked, stopped)

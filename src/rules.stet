@@ -42,8 +42,9 @@ pub spec fn Request.is_met_by(self, job: [u8], opening: [u8], rest_offset: Int) 
   rest_offset == start_of(job, line)
     // It only goes back past a pause if that's allowed.
     and @may_go_back_to(job, line)
-    // The opening gets there safely, and travels above the wood.
+    // The opening gets there safely. It travels above the wood, and no lower than the job has been.
     and clearance > @surface
+    and is_never_above(job, @line, clearance)
     and goal.is_met_by(opening)
     // It goes no lower than its target, which is only in the wood with --in-cut.
     and (@in_cut or target.position.z >= @surface)
@@ -113,6 +114,13 @@ spec fn highest_by(job: [u8], count: Int) -> Length fails Mistake {
     0
   } else {
     max(highest_by(job, count - 1), after_lines(job, count).position.z)
+  }
+}
+
+// Whether the tool stays at or below this height, from the job's start through the line it reached.
+spec fn is_never_above(job: [u8], reached: Int, height: Length) -> Bool {
+  every line in 0..=reached {
+    after_lines(job, line) returns machine and machine.position.z <= height
   }
 }
 
