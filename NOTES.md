@@ -10,7 +10,8 @@ above the wood. Would you rather it stopped MM above the surface there?
 1. No cut is skipped, and no more is repeated than has to be: the restart is the latest entry point
    at or before the line that I asked for, or with `--in-cut` the latest cut.
 2. The tool rises to clearance height before any sideways travel, whatever settings the stopped job
-   left in the machine. The bit is only changed at that height.
+   left in the machine. The bit is only changed at that height, which is never below the job's
+   highest point by the requested line.
 3. From the restart on, every move reaches exactly the same coordinates at the same speed as in the
    original, with the same bit, spindle and extractor. My plunge feed never lingers into the job.
 4. If the command can't be sure of a restart, it says why and writes no program.
@@ -33,7 +34,7 @@ above the wood. Would you rather it stopped MM above the surface there?
 - The wood is everything below one level surface, which is Z0 on the table unless `--surface` says
   otherwise. Offsets don't move it.
 - The clearance height is the highest that the job has taken the tool up to the requested line,
-  unless `--clearance` gives one.
+  unless `--clearance` gives a higher one. The Z0 that a job starts at counts.
 - The requested line is a line of the file, counted from 1, and not an `N` label.
 - The last 16 entry points, or with `--in-cut` the last 16 cuts, can be listed and chosen from.
 - A line holds a move if it has X, Y, Z, I or J, and no G10, G52 or G92. So a full circle can be a
@@ -48,8 +49,8 @@ above the wood. Would you rather it stopped MM above the surface there?
   or S on that line counts. A cut that fails this is refused, and no earlier one is tried.
 - A CR with no LF is a space, or part of a comment, and doesn't end a line.
 - The lines after the requested one aren't checked. They're copied byte for byte, mistakes and all.
-- If the entry starts above the given clearance, the tool travels at the entry's height instead.
-- A clearance that isn't above the surface is refused, even when it's the default.
+- A clearance that isn't above the surface is refused, even when it's the default. If it's also lower
+  than the job has been, the message is the one about the surface.
 - The preamble always changes the bit, and then waits for the spindle, even if the entry has it
   stopped. The job's waits aren't added up, and those after the entry don't count.
 - Going back past a pause is only reported if nothing else refuses the restart. The message and

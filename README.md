@@ -44,7 +44,7 @@ wood's surface and ends below it. These two heights are in millimetres on the ta
 
 - `--surface MM` is the top of the wood. It's Z0 by default.
 - `--clearance MM` is the height to travel at. By default it's the highest that the job had been by
-  the broken line, so give it if your clamps are taller than that.
+  your line, so give it if your clamps are taller than that. A lower one is refused.
 
 You may have turned the work over or moved a clamp at a pause, so a restart that *goes back past a
 pause* is refused. That's one with an `M0` on any line from the entry's through the one that you
@@ -189,8 +189,10 @@ wood" is whatever is below `--surface`, and nothing proves that clearance height
 - Reading whole words at once gives the same words and the same mistakes as reading single bytes.
   Both read a number such as `-12.345` exactly.
 - The job goes on from the first byte of the latest entry, or of the one that `--back` names.
-  Choosing it only fails if there's no such entry, the clearance isn't above the surface, it starts
-  in the wood with the spindle stopped or at S0, or it goes back past a pause without `--past-pause`.
+  Choosing it only fails if there's no such entry, the clearance isn't above the surface or is lower
+  than the job has been, it starts in the wood with the spindle stopped or at S0, or it goes back
+  past a pause without `--past-pause`.
+- Clearance height is never below any point that the job had reached by your line.
 - A refusal for the spindle names the chosen line, and a refusal for a pause names the latest pause.
   Every other reason to refuse comes first, then the spindle, and then a pause.
 - Without `--past-pause`, the job goes on from after every pause up to and including the line that

@@ -44,7 +44,7 @@ data Options {
   back: Back = 0,       // restart this many entry points before the latest
   in_cut: Bool,         // pick up inside a cut, and count cuts in place of entry points
   past_pause: Bool,     // allow going back past an M0, once the work is as it was before it
-  clearance: Height?,   // the Z to travel at (default: the highest that the job has been)
+  clearance: Height?,   // the Z to travel at (default and lowest: the highest the job has been)
   plunge: Speed?,       // come down no faster than this many millimetres a minute
   approach: Distance?,  // first come down quickly through the air, to this far above the entry
   surface: Height = 0,  // the Z of the top of the wood

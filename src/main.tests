@@ -75,7 +75,7 @@ test "the clearance and the surface can be given" with scenarios {
     expect run_command("panel 12 --surface 3").stdout.starts_with("(Restart from line 7)\n")
 
     // This is lower than the entry's start.
-    expect run_command("panel 12 --clearance 1").stdout.contains("\nG21 G53 G0 Z2.54 ")
+    expect run_command("panel 12 --clearance 1") == refused_for_clearance("12.7")
   })
 }
 
@@ -219,6 +219,7 @@ test "every other refusal comes before a pause's, and --past-pause lifts none" w
       expect run_command("job 1{flag}") == refused(1, "{Refusal.no_entry}")
       expect run_command("job 3 --back 1{flag}") == refused(1, "{Refusal.too_far_back}")
       expect run_command("job 3 --clearance 0{flag}") == refused(1, "{Refusal.no_clearance}")
+      expect run_command("job 3 --clearance 4{flag}") == refused_for_clearance("5")
       expect run_command("job 4{flag}") == refused(1, "line 4: {Mistake.unknown_code.message}")
       expect run_command("short 4{flag}") == refused(1, "the job ends at line 3")
     }
@@ -641,6 +642,7 @@ test "a spindle that isn't turning is refused before a pause, and after all else
       expect run_command("job 2 {arguments}") == refused(1, "{Refusal.no_entry}")
       expect run_command("job 7 {arguments} --back 3") == refused(1, "{Refusal.too_far_back}")
       expect run_command("job 7 {arguments} --clearance 0") == refused(1, "{Refusal.no_clearance}")
+      expect run_command("job 7 {arguments} --clearance 9") == refused_for_clearance("10")
     }
 
     expect run_command("job 7 --in-cut --plunge 100 --back 1") == refused_for_pause(7)
@@ -814,7 +816,7 @@ test "the quick move is left out unless it ends below the height of travel" with
     check_quick_move("job 12 --back 1", approach: "12.999999", z: "14.999999")
     for (arguments, approach) in [
       ("job 12 --plunge 100", "12"),
-      ("job 12 --clearance 1", "0.000001"),
+      ("job 12 --surface 4", "0.000001"),  // This entry starts at the height of travel.
       ("job 12 --clearance 999999999.999999", "999999999.999999"),
     ] {
       usual = run_command(arguments).stdout

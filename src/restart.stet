@@ -1,4 +1,5 @@
 // Decides where a surveyed job restarts, and at what height the tool travels there.
+import system
 import ./blocks { Block }
 import ./entries { Back, Entry, LineNumber, Tracker }
 import ./lines { blocks_in, is_comment, is_one_line, joins_lines }
@@ -36,6 +37,7 @@ pub type Refusal =
   | no_entry
   | too_far_back
   | no_clearance
+  | low_clearance(highest: Length)
   | not_turning(line: LineNumber)
   | past_pause(line: LineNumber)
 
@@ -45,6 +47,11 @@ pub Refusal is Shown {
       :no_entry => "the tool hasn't entered the wood by that line (is --surface right?)"
       :too_far_back => "the tool hasn't entered the wood that many times (see --list)"
       :no_clearance => "the clearance height isn't above the wood, so give a --clearance that is"
+      :low_clearance(highest) => {
+        z = system.unquoted_line(format(highest))
+        hint: LogLine = "it's in millimetres on the table"
+        "the job has been up to Z{z}, so --clearance can't be lower ({hint})"
+      }
       :not_turning(line) =>
         "the spindle isn't turning at line {line}, so the new bit can't come down into the cut"
       :past_pause(line) => {
@@ -55,7 +62,8 @@ pub Refusal is Shown {
   }
 }
 
-// The job has already cleared its clamps at its highest, so that's the default clearance.
+// The job has already cleared its clamps at its highest, so that's the default clearance, and the
+// lowest that can be chosen.
 pub fn plan(
   tracker: Tracker,
   back: Back,
@@ -69,6 +77,7 @@ pub fn plan(
     == (tracker.entry(0) is not none
       and tracker.entry(back) is some(entry)
       and (chosen_clearance else tracker.highest) > tracker.surface
+      and (chosen_clearance else tracker.highest) >= tracker.highest
       and not tracker.is_stalled(entry)
       and (may_pass_pause or tracker.pause_since(entry) is none))
   claim if succeeds { result.clearance == (chosen_clearance else tracker.highest) }
@@ -86,6 +95,7 @@ pub fn plan(
   entry = tracker.entry(back) else fail :too_far_back
   clearance = chosen_clearance else tracker.highest
   if clearance <= tracker.surface { fail :no_clearance }
+  if clearance < tracker.highest { fail :low_clearance(tracker.highest) }
   if tracker.is_stalled(entry) { fail :not_turning(entry.line.number) }
   if not may_pass_pause and tracker.pause_since(entry) is some(line) { fail :past_pause(line) }
   Restart { entry, clearance, surface: tracker.surface, plunge_feed, approach }

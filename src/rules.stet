@@ -55,13 +55,17 @@ pub spec fn Request.is_met_by(self, job: [u8], opening: [u8], rest_offset: Int) 
 }
 
 // Whether the job has the entry that was asked for, neither a pause nor the spindle bars it, and
-// the clearance is above the wood.
+// the clearance is high enough.
 pub spec fn Request.is_possible(self, job: [u8]) -> Bool {
-  highest = highest_by(job, @line) catch _ { return false }
   line = @chosen_line(job) else return false
-  @may_go_back_to(job, line)
-    and not starts_stalled(job, line, @surface)
-    and (@clearance else highest) > @surface
+  @may_go_back_to(job, line) and not starts_stalled(job, line, @surface) and @has_clearance(job)
+}
+
+// Whether the clearance is above the wood, and no lower than the default.
+spec fn Request.has_clearance(self, job: [u8]) -> Bool {
+  highest = highest_by(job, @line) catch _ { return false }
+  clearance = @clearance else highest
+  clearance > @surface and clearance >= highest
 }
 
 spec fn Request.chosen_line(self, job: [u8]) -> Int? {
@@ -70,10 +74,7 @@ spec fn Request.chosen_line(self, job: [u8]) -> Int? {
 
 // Whether this is the chosen line, its spindle bars it, and nothing else does but perhaps a pause.
 pub spec fn Request.is_stalled_at(self, job: [u8], line: Int) -> Bool {
-  highest = highest_by(job, @line) catch _ { return false }
-  @chosen_line(job) == line
-    and starts_stalled(job, line, @surface)
-    and (@clearance else highest) > @surface
+  @chosen_line(job) == line and starts_stalled(job, line, @surface) and @has_clearance(job)
 }
 
 // Whether the line's move starts in the wood, with the spindle stopped or at S0.
@@ -110,6 +111,8 @@ spec fn after_lines(job: [u8], count: Int) -> Machine fails Mistake {
 }
 
 spec fn highest_by(job: [u8], count: Int) -> Length fails Mistake {
+  claim if succeeds { is_never_above(job, count, result) }
+
   if count <= 0 {
     0
   } else {

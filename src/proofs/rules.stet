@@ -65,7 +65,8 @@ pub proof fn is_met(request: Request, job: [u8], tracker: Tracker, entry: Entry,
     approach: request.approach,
   }
 
-  require tracker.entry(request.back) == entry and clearance > tracker.surface
+  require tracker.entry(request.back) == entry
+  require clearance > tracker.surface and clearance >= tracker.highest
   require request.may_pass_pause or tracker.pause_since(entry) is none
   require goal.is_met_by(opening)
 
@@ -83,16 +84,18 @@ pub proof fn can_plan(request: Request, job: [u8], tracker: Tracker) {
   require job.size <= Size.max_items()
   require plain_survey(job, request.line, request.surface, request.in_cut) returns found
     and found == tracker
+
+  spec clearance = request.clearance else tracker.highest
+  spec has_clearance = clearance > tracker.surface and clearance >= tracker.highest
   claim request.is_possible(job)
     == (tracker.entry(0) is not none
       and tracker.entry(request.back) is some(entry)
-      and (request.clearance else tracker.highest) > tracker.surface
+      and has_clearance
       and not tracker.is_stalled(entry)
       and (request.may_pass_pause or tracker.pause_since(entry) is none))
   claim (tracker.latest_pause else 0) == latest_pause_by(job, request.line)
   claim if tracker.entry(request.back) is some(entry) and tracker.is_stalled(entry) {
-    request.is_stalled_at(job, entry.line.number)
-      == ((request.clearance else tracker.highest) > tracker.surface)
+    request.is_stalled_at(job, entry.line.number) == has_clearance
   }
 
   tracks_lines(job, request.line, request.line, request.surface, request.in_cut)
