@@ -205,7 +205,7 @@ wood" is whatever is below `--surface`, and nothing proves that clearance height
 
 - The tool only moves sideways, or has its bit changed, at clearance height or above.
 - No step makes an arc, stops the job, or ends lower than the entry's start.
-- No step ends above clearance height, or above the entry's start if that's higher.
+- No step ends above clearance height.
 - The spindle isn't started until the bit has been changed.
 - The tool only comes down below clearance height once the new bit is loaded, the spindle and the
   extractor are set as the entry has them, and the spindle has had its wait. That's 5 seconds, or the

@@ -48,6 +48,12 @@ pub type Tracker {
     }
   }
 
+  // The tool isn't above its highest point, and nor is the start of any entry.
+  claim @machine.position.z <= @highest
+  claim every slot in @recent {
+    if slot is some(entry) { entry.machine.position.z <= @highest }
+  }
+
 pub fn Tracker.new(surface: Length, in_cut: Bool) -> Tracker { Tracker { surface, in_cut } }
 
 pub fn Tracker.run(edit self, block: Block, line: Line) fails Mistake {

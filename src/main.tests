@@ -1133,27 +1133,28 @@ fn check_restart(job: [Text], asked: Asked, take stopped: Router) {
   expect opening.filter_map(line => model.wait_of(line)) == [max(longest_wait, 5_000_000)]
 
   var router = stopped
-  height = max(clearance, chosen.from[2])
   moves = router.run(opening)
-  expect moves[0].to[2] == height
+  expect moves[0].to[2] == clearance
   for index, move in moves {
     expect move.motion is "G0" | "G1"
     if move.to[2] < surface {
       expect asked.in_cut and index == moves.size - 1 and move.spindle != "M5" and move.rpm > 0
     }
 
-    if move.from[..2] != move.to[..2] { expect move.from[2] == height and move.to[2] == height }
+    if move.from[..2] != move.to[..2] {
+      expect move.from[2] == clearance and move.to[2] == clearance
+    }
   }
 
-  var slow_from = height
-  if asked.approach is some(gap) and chosen.from[2] + gap * millimetre < height {
+  var slow_from = clearance
+  if asked.approach is some(gap) and chosen.from[2] + gap * millimetre < clearance {
     slow_from = max(chosen.from[2] + gap * millimetre, surface)
     quick = moves[2]
     expect quick.motion == "G0" and quick.to == [chosen.from[0], chosen.from[1], slow_from]
     expect (quick.bit, quick.spindle, quick.rpm) == (chosen.bit, chosen.spindle, chosen.rpm)
   }
 
-  expect moves.size == if slow_from < height { 4 } else { 3 }
+  expect moves.size == if slow_from < clearance { 4 } else { 3 }
   descent = moves.last() else panic("a preamble moves the tool")
   expect descent.from[2] == slow_from and descent.to == chosen.from
   expect opening.any(line => line.ends_with("(come down into the cut)")) == starts_in_wood

@@ -30,9 +30,6 @@ pub fn steps(goal: Goal) -> List<Step> {
 fn go_to_entry(goal: Goal) -> List<Step> {
   Machine { position, settings } = goal.target
 
-  // An entry that starts above the clearance height is approached from its own height.
-  height = max(goal.clearance, position.z)
-
   // Any of the job's waits may have been for the spindle.
   spin_up_seconds = max(min_spin_up_seconds, goal.longest_wait)
 
@@ -48,7 +45,7 @@ fn go_to_entry(goal: Goal) -> List<Step> {
       units: :millimetres,
       action: :table_move,
       motion: :rapid,
-      z: height,
+      z: goal.clearance,
     }),
     step("load and measure the new bit", Block { next_bit: settings.bit, changes_bit: true }),
     step("restore the spindle and the extractor", Block {

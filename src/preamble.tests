@@ -43,7 +43,7 @@ test "a preamble, worked by hand" {
 test "the text takes any stopped machine up, across and down to the target" (
   stopped: Machine,
   wanted: Machine,
-  clearance: Length,
+  wanted_height: Length,
   surface: Length,
   longest_wait: Amount,
   plunge_feed: Feed?,
@@ -53,12 +53,14 @@ test "the text takes any stopped machine up, across and down to the target" (
   var target = wanted
   if target.settings.feed == 0 { target.settings.motion = :rapid }
 
+  // A clearance below the entry's start is refused.
+  height = max(wanted_height, target.position.z)
+
   var machine = stopped
-  goal = Goal { target, clearance, surface, longest_wait, plunge_feed, approach }
+  goal = Goal { target, clearance: height, surface, longest_wait, plunge_feed, approach }
   var path = run_text(edit machine, text(goal))
   expect machine == target
 
-  height = max(clearance, target.position.z)
   var expected: List<Point> = [
     Point { ..stopped.position, z: height },
     Point { ..target.position, z: height },

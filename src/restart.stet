@@ -14,8 +14,9 @@ pub type Restart {
   pub readonly plunge_feed: Feed?,
   pub readonly approach: Gap?,
 }
-  // The tool travels above the wood, to an entry that has a feed if it cuts.
-  claim @clearance > @surface and @entry.machine.settings.can_move()
+  // The tool travels above the wood, and down to an entry that has a feed if it cuts.
+  claim @clearance > @surface and @clearance >= @entry.machine.position.z
+  claim @entry.machine.settings.can_move()
 
   // It only comes down into the wood at a plunge feed, with the spindle turning.
   claim if @entry.machine.position.z < @surface {

@@ -103,7 +103,7 @@ pub spec fn Goal.allows(self, before: Progress, block: Block, after: Progress) -
     // So it only goes into the wood if the target is there, and then with care.
     and (if block != Block {} and to.z < @surface { @allows_in_wood(before, after) })
     // No line leaves it higher than it has to go, where it could hit the top of its travel.
-    and (if block != Block {} { to.z <= max(@clearance, @target.position.z) })
+    and (if block != Block {} { to.z <= @clearance })
     // The spindle is never started, or given a speed, while it holds the broken bit.
     and (if block.spindle is some(:forward | :backward) or block.rpm is not none {
       after.has_new_bit

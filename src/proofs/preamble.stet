@@ -6,6 +6,7 @@ spec fn is_reachable(goal: Goal) -> Bool {
   Machine { position, settings } = goal.target
   settings.can_move()
     and goal.clearance > goal.surface
+    and goal.clearance >= position.z
     and (position.z >= goal.surface or (goal.plunge_feed is not none and settings.is_turning()))
 }
 
@@ -26,7 +27,7 @@ spec fn is_ready_for(done: Int, progress: Progress, goal: Goal) -> Bool {
   wanted = target.settings
   offsets_done = done - first_offset(goal)
   (if done >= 1 and offsets_done < 8 { settings.units == :millimetres })
-    and (if 1 <= done < 6 { position.z == max(goal.clearance, target.position.z) })
+    and (if 1 <= done < 6 { position.z == goal.clearance })
     and (if done >= 2 { settings.bit == wanted.bit and progress.has_new_bit })
     and (if done >= 3 {
       settings.rpm == wanted.rpm
