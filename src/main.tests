@@ -1146,6 +1146,7 @@ data Asked {
   plunge: Int? = none,
   in_cut: Bool = false,
   approach: Int? = none,
+  broke_at: Int? = none,
 }
 
 fn Asked.arguments(self) -> Text {
@@ -1155,6 +1156,7 @@ fn Asked.arguments(self) -> Text {
   if @plunge is some(feed) { arguments.add(" --plunge {feed}") }
   if @in_cut { arguments.add(" --in-cut") }
   if @approach is some(gap) { arguments.add(" --approach {gap}") }
+  if @broke_at is some(line) { arguments.add(" --broke-at {line}") }
   arguments
 }
 
@@ -1166,6 +1168,7 @@ fn check_restart(job: [Text], asked: Asked, take stopped: Router) {
   for index, line in job[..asked.line] {
     move = original.run_line(line) else continue
     highest = max(highest, move.to[2])
+    if index >= (asked.broke_at else asked.line) { continue }
     is_entry_point = move.from[2] >= surface and move.to[2] < surface
     is_cut = move.to[2] < surface and (is_entry_point or not entries.is_empty())
     if is_entry_point or (asked.in_cut and is_cut) { entries.insert(0, (index, move)) }
@@ -1282,6 +1285,10 @@ fn check_every_line(seed: u64, surface: SampleSurface) {
     quickly = Asked { ..asked, approach }
     choices = [quickly, Asked { ..quickly, plunge }, Asked { ..quickly, plunge, in_cut: true }]
     check_restart(job, choices[rng.below(choices.size)], stopped)
+
+    // The bit may have broken at any line that the machine had reached.
+    broke_at = 1 + rng.below(line)
+    check_restart(job, Asked { ..choices[rng.below(choices.size)], broke_at }, stopped)
   }
 }
 
@@ -1306,6 +1313,7 @@ test "any of the last 16 entries of a long job can be chosen" with scenarios {
     expect run_command("job 600 --list").stdout.lines().size == 16
     for back in 0..16 {
       check_restart(job, Asked { line: 600, surface: 0, back }, Router())
+      check_restart(job, Asked { line: 600, surface: 0, back, broke_at: 300 }, Router())
     }
   })
 }
@@ -1319,6 +1327,7 @@ test "any of the last 16 cuts of a long relief can be chosen" with scenarios {
     for back in 0..16 {
       asked = Asked { line: 42, surface: 0, back, plunge: 3000, in_cut: true }
       check_restart(job, asked, Router())
+      check_restart(job, Asked { ..asked, broke_at: 20 }, Router())
 
       // The deeper cuts start more than this far below the surface, and the others less.
       check_restart(job, Asked { ..asked, approach: 10 }, Router())
