@@ -8,17 +8,18 @@ above the wood. Would you rather it stopped MM above the surface there?
 
 ## Rules that must always hold
 1. No cut is skipped, and no more is repeated than has to be: the restart is the latest entry point
-   at or before the line that I asked for, or with `--in-cut` the latest cut.
+   at or before the line where the bit broke, or with `--in-cut` the latest cut. That line is
+   `--broke-at` if I give it, and otherwise LINE, which is the line that the machine had reached.
 2. The tool rises to clearance height before any sideways travel, whatever settings the stopped job
    left in the machine. The bit is only changed at that height, which is never below the job's
-   highest point by the requested line.
+   highest point by LINE.
 3. From the restart on, every move reaches exactly the same coordinates at the same speed as in the
    original, with the same bit, spindle and extractor. My plunge feed never lingers into the job.
 4. If the command can't be sure of a restart, it says why and writes no program.
 5. My original job is never changed, and a saved restart is never half written.
 6. A job of any size is scanned in the same small amount of memory.
 7. Unless I give `--past-pause`, no restart repeats a cut from before a pause that the machine had
-   reached. An M0 on the chosen line counts, and so does one on the requested line.
+   reached, whatever `--broke-at` says. An M0 on the chosen line counts, and so does one on LINE.
 8. The new bit never comes down below clearance height until the spindle has had 5 seconds, or the
    job's longest wait before the chosen line if that's longer.
 9. The preamble only takes the new bit into the wood with `--in-cut`. It then goes straight down
@@ -33,10 +34,11 @@ above the wood. Would you rather it stopped MM above the surface there?
   with every offset at zero, and a restart sets all the offsets.
 - The wood is everything below one level surface, which is Z0 on the table unless `--surface` says
   otherwise. Offsets don't move it.
-- The clearance height is the highest that the job has taken the tool up to the requested line,
-  unless `--clearance` gives a higher one. The Z0 that a job starts at counts.
-- The requested line is a line of the file, counted from 1, and not an `N` label.
-- The last 16 entry points, or with `--in-cut` the last 16 cuts, can be listed and chosen from.
+- The clearance height is the highest that the job has taken the tool by LINE, unless `--clearance`
+  gives a higher one. The Z0 that a job starts at counts.
+- LINE and `--broke-at` are lines of the file, counted from 1, and not `N` labels.
+- The last 16 entry points up to the break, or with `--in-cut` the last 16 cuts, can be listed and
+  chosen from.
 - A line holds a move if it has X, Y, Z, I or J, and no G10, G52 or G92. So a full circle can be a
   cut, and so can a move to where the tool already is.
 - With `--in-cut`, too large a `--back` gets the same message as it does for entry points.
@@ -48,14 +50,14 @@ above the wood. Would you rather it stopped MM above the surface there?
 - The spindle that has to be turning in a cut is the one that the chosen move has, so an M3, M5, M6
   or S on that line counts. A cut that fails this is refused, and no earlier one is tried.
 - A CR with no LF is a space, or part of a comment, and doesn't end a line.
-- The lines after the requested one aren't checked. They're copied byte for byte, mistakes and all.
+- The lines after LINE aren't checked. They're copied byte for byte, mistakes and all.
 - A clearance that isn't above the surface is refused, even when it's the default. If it's also lower
   than the job has been, the message is the one about the surface.
 - The preamble always changes the bit, and then waits for the spindle, even if the entry has it
   stopped. The job's waits aren't added up, and those after the entry don't count.
 - Going back past a pause is only reported if nothing else refuses the restart. The message and
   `--list` both name the latest pause.
-- A line past the end of the file, or past M2 or M30, is refused, since the machine never ran it.
+- A LINE past the end of the file, or past M2 or M30, is refused, since the machine never ran it.
 - An arc's end isn't checked against its centre.
 - `--list` takes no notice of `--back`, `--clearance`, `--past-pause`, or a valid `--plunge` or
   `--approach`.

@@ -8,7 +8,7 @@ It reads the invented machine language below. That looks like G-code, but **don'
 a real G-code controller**: among other things, it overwrites every work offset.
 
 ## Using it
-Build it with `stet build -o tmp/restart`. Then, for a bit that broke at line 12:
+Build it with `stet build -o tmp/restart`. Then, for a machine that had reached line 12:
 
     $ tmp/restart examples/panel.nc 12
     (Restart from line 11)
@@ -32,7 +32,15 @@ Build it with `stet build -o tmp/restart`. Then, for a bit that broke at line 12
     G0 Z0.75
     M5 M9 M2
 
-If it may have broken earlier than you noticed, choose one of the last 16 entry points:
+LINE is always the line that the machine had reached. If the bit broke earlier than you noticed, give
+that line as `--broke-at N`, from 1 to LINE:
+
+    $ tmp/restart examples/panel.nc 12 --broke-at 8 | head -n 1
+    (Restart from line 7)
+
+Only entry points at or before N are then chosen, counted or listed. Pauses, the clearance, and the
+job's mistakes and its end still go by LINE. If you aren't sure where it broke, choose one of the last
+16 entry points:
 
     $ tmp/restart examples/panel.nc 12 --list
     --back 0: line 11, at X279.4 Y279.4, with T2
@@ -44,13 +52,13 @@ wood's surface and ends below it. These two heights are in millimetres on the ta
 
 - `--surface MM` is the top of the wood. It's Z0 by default.
 - `--clearance MM` is the height to travel at. By default it's the highest that the job had been by
-  your line, so give it if your clamps are taller than that. A lower one is refused.
+  LINE, so give it if your clamps are taller than that. A lower one is refused.
 
 You may have turned the work over or moved a clamp at a pause, so a restart that *goes back past a
-pause* is refused. That's one with an `M0` on any line from the entry's through the one that you
-gave, both included. Put the work and the clamps back as they were for that cut, and give
-`--past-pause`. The program is then the usual one, and still has its `M0`. In `--list`, each entry
-that needs the flag ends with the latest such pause, as in `, before the pause at line 8`.
+pause* is refused. That's one with an `M0` on any line from the entry's through LINE, both
+included. Put the work and the clamps back as they were for that cut, and give `--past-pause`. The
+program is then the usual one, and still has its `M0`. In `--list`, each entry that needs the flag
+ends with the latest such pause, as in `, before the pause at line 8`.
 
 The preamble gives the spindle as long as the longest single `G4` before the entry's line, and never
 less than 5 seconds. The command can't tell what a wait was for, so a long one for another purpose
@@ -64,6 +72,8 @@ only use it if the exit code is 0.
 
 **Take care:**
 
+- A pause after LINE isn't noticed, and nor is a higher clearance that the job needed there. So never
+  give an earlier line than the machine had reached as LINE. Use `--broke-at`.
 - A tool that's parked above clearance height first comes straight down to it, at rapid speed, even
   over a taller clamp.
 - A CR with no LF doesn't end a line. If your editor or your machine ends one there, its line numbers
@@ -111,15 +121,16 @@ what's already cut, and goes on from there. It needs `--plunge`, except with `--
     --back 3: line 5, at X100 Y100 Z15, with T1
 
 A *cut* is a line whose move, of any kind, ends below the surface, from the job's first entry point
-on. The restart is the latest cut at or before your line, and that whole move is repeated. `--back`
-and `--list` count the last 16 cuts, and the list says where each one starts. The rules above for
-clearance, pauses and the spindle's wait apply, with the cut's line in place of the entry's. If the
-cut starts below the surface, and its move has the spindle stopped or at S0, it's refused.
+on. The restart is the latest cut at or before LINE, or `--broke-at` if you give it, and that whole
+move is repeated. `--back` and `--list` count the last 16 cuts, and the list says where each one
+starts. The rules above for clearance, pauses and the spindle's wait apply, with the cut's line in
+place of the entry's. If the cut starts below the surface, and its move has the spindle stopped or at
+S0, it's refused.
 
 **Take care with `--in-cut`:**
 
 - Everything before the chosen line is taken as already cut. If the bit broke earlier than you
-  noticed, give an earlier line.
+  noticed, give that line as `--broke-at`, and leave LINE as the one that the machine had reached.
 - The command can't tell that a bit undercuts, as a dovetail or keyhole bit does. Coming straight
   down would spoil such a slot.
 
@@ -184,19 +195,19 @@ the preamble and its two comments, followed by the job from some byte on.
 src/safety.stet state the rules for a restart. With `--in-cut`, "the entry" is the chosen cut. "The
 wood" is whatever is below `--surface`, and nothing proves that clearance height clears your clamps.
 
-- The scan runs each line through the requested one, once and in order, however the file is cut into
+- The scan runs each line through LINE, once and in order, however the file is cut into
   chunks. It refuses the job at the first mistake, or if it ends too soon, and for nothing else.
 - Reading whole words at once gives the same words and the same mistakes as reading single bytes.
   Both read a number such as `-12.345` exactly.
-- The job goes on from the first byte of the latest entry, or of the one that `--back` names.
-  Choosing it only fails if there's no such entry, the clearance isn't above the surface or is lower
-  than the job has been, it starts in the wood with the spindle stopped or at S0, or it goes back
-  past a pause without `--past-pause`.
-- Clearance height is never below any point that the job had reached by your line.
+- The job goes on from the first byte of the latest entry at or before the break, or of the one that
+  `--back` names. Choosing it only fails if there's no such entry, the clearance isn't above the
+  surface or is lower than the job has been, it starts in the wood with the spindle stopped or at S0,
+  or it goes back past a pause without `--past-pause`.
+- Clearance height is never below any point that the job had reached by LINE.
 - A refusal for the spindle names the chosen line, and a refusal for a pause names the latest pause.
   Every other reason to refuse comes first, then the spindle, and then a pause.
-- Without `--past-pause`, the job goes on from after every pause up to and including the line that
-  you gave. **If the machine got further than that line, a later pause isn't noticed.**
+- Without `--past-pause`, the job goes on from after every pause up to and including LINE, whatever
+  `--broke-at` says. **If the machine got further than LINE, a later pause isn't noticed.**
 - A restart or a list is only saved or printed after a check that it isn't going to the job.
 - Scanning a chunk allocates no memory, and no job under 2^56 bytes makes the command's own code
   crash.
@@ -227,10 +238,10 @@ written, so they may come down faster than `--plunge`, or change the bit below c
 
 - That the picture of the language matches the table above, including comments, lower case, what
   counts as a mistake, and numbers such as `+1` or `.5`. The tests restart generated jobs from every
-  line, with `--clearance`, `--back`, `--plunge`, `--in-cut` and `--approach` too, and compare each
-  move with the original's on a separate, plain model of the router. That model also checks the
-  spindle's wait, and which restarts need `--past-pause`. The tests plant each kind of mistake too,
-  and endings.
+  line, with `--clearance`, `--back`, `--plunge`, `--in-cut`, `--approach` and `--broke-at` too, and
+  compare each move with the original's on a separate, plain model of the router. That model also
+  checks the spindle's wait, and which restarts need `--past-pause`. The tests plant each kind of
+  mistake too, and endings.
 - That the plunge is no slower than it has to be, that the quick move is a rapid one and is left out
   when it has nowhere to go, and the wording of the opening's comments.
 - Sending the opening to the output, and then each piece of the rest. It's proved that the rest is

@@ -31,7 +31,8 @@ pub data Entry {
 
 pub type Tracker {
   pub readonly surface: Length,
-  pub readonly in_cut: Bool,  // Whether every cut is an entry, or only each entry point.
+  pub readonly in_cut: Bool,          // Whether every cut is an entry, or only each entry point.
+  pub readonly broke_at: LineNumber,  // No later line is an entry, though it counts for all else.
   pub readonly machine: Machine = Machine {},
   pub readonly highest: Length = 0,
   pub readonly latest_pause: LineNumber? = none,
@@ -54,13 +55,16 @@ pub type Tracker {
     if slot is some(entry) { entry.machine.position.z <= @highest }
   }
 
-pub fn Tracker.new(surface: Length, in_cut: Bool) -> Tracker { Tracker { surface, in_cut } }
+pub fn Tracker.new(surface: Length, in_cut: Bool, broke_at: LineNumber) -> Tracker {
+  Tracker { surface, in_cut, broke_at }
+}
 
 pub fn Tracker.run(edit self, block: Block, line: Line) fails Mistake {
-  // A line that takes the tool into the wood becomes the latest entry. With `in_cut`, so does each
-  // later move that ends there. No other line does.
+  // Up to the break, a line that takes the tool into the wood becomes the latest entry. With
+  // `in_cut`, so does each later move that ends there. No other line does.
   claim if succeeds {
-    if @machine.position.z < @surface
+    if line.number <= @broke_at
+        and @machine.position.z < @surface
         and (old @machine.position.z >= @surface
           or (@in_cut and holds_move(block) and (old self).entry(0) is not none)) {
       @entry(0) == Entry {
@@ -73,14 +77,15 @@ pub fn Tracker.run(edit self, block: Block, line: Line) fails Mistake {
     }
   }
 
-  claim @surface == old @surface and @in_cut == old @in_cut
+  claim @surface == old @surface and @in_cut == old @in_cut and @broke_at == old @broke_at
   claim if succeeds { @highest == max(old @highest, @machine.position.z) }
 
   start = @machine.position
   @machine.run(block)
   @highest = max(@highest, @machine.position.z)
   if block.stop is some(:pause) { @latest_pause = line.number }
-  if @machine.position.z < @surface and (start.z >= @surface or @goes_on_cutting(block)) {
+  is_entry = @machine.position.z < @surface and (start.z >= @surface or @goes_on_cutting(block))
+  if is_entry and line.number <= @broke_at {
     @newest = (@newest + 1) % remembered
     @recent[@newest] = Entry {
       line,

@@ -37,24 +37,27 @@ type Distance = Decimal(6) where 0 < it < 1_000_000_000
 
 // Writes a program that picks up a router job from where its bit broke.
 data Options {
-  job: cli.File,        // the cutting program
-  line: LineNumber,     // the line of the file at which the bit broke, counting from 1
-  out: cli.File?,       // save the new program here instead of printing it
-  list: Bool,           // list the recent entry points instead of writing a program
-  back: Back = 0,       // restart this many entry points before the latest
-  in_cut: Bool,         // pick up inside a cut, and count cuts in place of entry points
-  past_pause: Bool,     // allow going back past an M0, once the work is as it was before it
-  clearance: Height?,   // the Z to travel at (default and lowest: the highest the job has been)
-  plunge: Speed?,       // come down no faster than this many millimetres a minute
-  approach: Distance?,  // first come down quickly through the air, to this far above the entry
-  surface: Height = 0,  // the Z of the top of the wood
+  job: cli.File,          // the cutting program
+  line: LineNumber,       // the line of the file that the machine had reached, counting from 1
+  broke_at: LineNumber?,  // if the bit broke before LINE, give that line here and not as LINE
+  out: cli.File?,         // save the new program here instead of printing it
+  list: Bool,             // list the recent entry points instead of writing a program
+  back: Back = 0,         // restart this many entry points before the latest
+  in_cut: Bool,           // pick up inside a cut, and count cuts in place of entry points
+  past_pause: Bool,       // allow going back past an M0, once the work is as it was before it
+  clearance: Height?,     // the Z to travel at (default and lowest: the highest the job has been)
+  plunge: Speed?,         // come down no faster than this many millimetres a minute
+  approach: Distance?,    // first come down quickly through the air, to this far above the entry
+  surface: Height = 0,    // the Z of the top of the wood
 }
   where not list or out is none, "--list prints, so it can't go with --out",
-    not in_cut or list or plunge is not none, "--in-cut needs --plunge, unless --list is given"
+    not in_cut or list or plunge is not none, "--in-cut needs --plunge, unless --list is given",
+    (broke_at else line) <= line, "--broke-at can't be after LINE"
 
 Options is cli.Cli {
   job as "JOB",
   line as "LINE",
+  broke_at as "--broke-at N",
   out as "-o --out FILE",
   clearance as "--clearance MM",
   plunge as "--plunge FEED",
@@ -63,6 +66,8 @@ Options is cli.Cli {
 }
 
 fn to_length(height: Height) -> Length { height.units }
+
+fn Options.broken_line(self) -> LineNumber { @broke_at else @line }
 
 fn Options.plunge_feed(self) -> Feed? { (try @plunge).units }
 
@@ -85,27 +90,35 @@ fn fail_if_touched<T: Owned, E>(job: io.File, reads: fn() -> T fails E | io.Erro
   answer
 }
 
+spec fn Options.survey_of(self, contents: [u8]) -> Tracker fails BadJob {
+  require contents.size <= Size.max_items()
+
+  plain_survey(contents, @line, @surface.units, @in_cut, @broke_at else @line)
+}
+
 fn scan(job: io.File, options: Options) -> Tracker {
   // If the file doesn't change meanwhile, this finds what a plain pass over its lines does.
   claim never uses files except [files.read]
   claim every contents: List<u8> {
     if io.holds(job.name, contents) {
-      (if succeeds {
-        plain_survey(contents, options.line, options.surface.units, options.in_cut) == result
-      })
-        and (if fails BadJob(problem) {
-          plain_survey(contents, options.line, options.surface.units, options.in_cut) fails problem
-        })
+      (if succeeds { options.survey_of(contents) == result })
+        and (if fails BadJob(problem) { options.survey_of(contents) fails problem })
     }
   }
 
   claim if succeeds { result.in_cut == options.in_cut }
 
-  var so_far = Survey(options.line, to_length(options.surface), options.in_cut)
+  var so_far =
+    Survey(options.line, to_length(options.surface), options.in_cut, options.broken_line())
   var buffer = List.filled(1 << 16, u8(0)), at = 0
   while not so_far.is_done() {
     invariant buffer.size > 0 and at == so_far.bytes_read
-    invariant so_far.is_for(options.line, options.surface.units, options.in_cut)
+    invariant so_far.is_for(
+      options.line,
+      options.surface.units,
+      options.in_cut,
+      options.broken_line(),
+    )
     invariant every contents: List<u8> {
       if io.holds(job.name, contents) { so_far.has_read(contents) }
     }
@@ -125,6 +138,7 @@ data Program { opening: Text, rest_offset: Size }
 spec fn Options.request(self) -> Request {
   Request {
     line: @line,
+    broke_at: @broke_at else @line,
     back: @back,
     surface: @surface.units,
     clearance: if @clearance is some(height) { height.units } else { none },
@@ -153,7 +167,8 @@ fn prepare(job: io.File, options: Options) -> Program {
     }
   }
 
-  // Without --past-pause, nothing is repeated from before a pause that the machine had reached.
+  // Without --past-pause, nothing is repeated from before a pause that the machine had reached,
+  // wherever the bit broke.
   claim every contents: List<u8> {
     if succeeds and io.holds(job.name, contents) and not options.past_pause {
       rules.is_after_pauses(contents, result.rest_offset, options.line)
@@ -164,9 +179,7 @@ fn prepare(job: io.File, options: Options) -> Program {
   claim every contents: List<u8> {
     if io.holds(job.name, contents) {
       (if fails Refusal(_) { not options.request().is_possible(contents) })
-        and (if fails BadJob(problem) {
-          plain_survey(contents, options.line, options.surface.units, options.in_cut) fails problem
-        })
+        and (if fails BadJob(problem) { options.survey_of(contents) fails problem })
     }
   }
 

@@ -12,7 +12,8 @@ import ./survey { first_lines, plain_survey }
 part proofs/rules
 
 pub spec data Request {
-  line: LineNumber,
+  line: LineNumber,  // The machine had reached this line.
+  broke_at: LineNumber,
   back: Back,
   surface: Length,
   clearance: Length?,
@@ -69,7 +70,7 @@ spec fn Request.has_clearance(self, job: [u8]) -> Bool {
 }
 
 spec fn Request.chosen_line(self, job: [u8]) -> Int? {
-  entry_lines(job, @line, @surface, @in_cut).get(@back)
+  entry_lines(job, min(@broke_at, @line), @surface, @in_cut).get(@back)
 }
 
 // Whether this is the chosen line, its spindle bars it, and nothing else does but perhaps a pause.

@@ -22,11 +22,16 @@ BadJob is Shown {
 
 // What a survey has to find: it runs each line through the requested one, once and in order, and
 // stops at the first problem.
-pub spec fn plain_survey(job: [u8], requested: LineNumber, surface: Length, in_cut: Bool) -> Tracker
-    fails BadJob {
+pub spec fn plain_survey(
+  job: [u8],
+  requested: LineNumber,
+  surface: Length,
+  in_cut: Bool,
+  broke_at: LineNumber,
+) -> Tracker fails BadJob {
   require job.size <= Size.max_items()
 
-  first_lines(job, requested, requested, surface, in_cut)
+  first_lines(job, requested, requested, surface, in_cut, broke_at)
 }
 
 pub spec fn first_lines(
@@ -35,12 +40,13 @@ pub spec fn first_lines(
   requested: LineNumber,
   surface: Length,
   in_cut: Bool,
+  broke_at: LineNumber,
 ) -> Tracker fails BadJob {
   require job.size <= Size.max_items() and 0 <= count <= requested
   decreases count
 
-  if count == 0 { return Tracker(surface, in_cut) }
-  var tracker = first_lines(job, count - 1, requested, surface, in_cut)
+  if count == 0 { return Tracker(surface, in_cut, broke_at) }
+  var tracker = first_lines(job, count - 1, requested, surface, in_cut, broke_at)
   offset = start_of(job, count)
   if offset == job.size { fail :ends_early(count - 1) }
   block = block_at(job, offset) catch mistake { fail :mistake(count, mistake) }
@@ -60,11 +66,14 @@ pub type Survey {
 pub spec fn Survey.expected(self, job: [u8]) -> Tracker fails BadJob {
   require job.size <= Size.max_items()
 
-  plain_survey(job, @requested, @tracker.surface, @tracker.in_cut)
+  plain_survey(job, @requested, @tracker.surface, @tracker.in_cut, @tracker.broke_at)
 }
 
-pub spec fn Survey.is_for(self, requested: Int, surface: Int, in_cut: Bool) -> Bool {
-  @requested == requested and @tracker.surface == surface and @tracker.in_cut == in_cut
+pub spec fn Survey.is_for(self, requested: Int, surface: Int, in_cut: Bool, broke_at: Int) -> Bool {
+  @requested == requested
+    and @tracker.surface == surface
+    and @tracker.in_cut == in_cut
+    and @tracker.broke_at == broke_at
 }
 
 // The survey has been given the job's first bytes, in chunks of any sizes.
@@ -74,10 +83,15 @@ pub spec fn Survey.has_read(self, job: [u8]) -> Bool {
   @bytes_read <= job.size and @is_at(job, @bytes_read)
 }
 
-pub fn Survey.new(requested: LineNumber, surface: Length, in_cut: Bool) -> Survey {
+pub fn Survey.new(
+  requested: LineNumber,
+  surface: Length,
+  in_cut: Bool,
+  broke_at: LineNumber,
+) -> Survey {
   claim every job: List<u8> { result.has_read(job) }
 
-  Survey { requested, tracker: Tracker(surface, in_cut) }
+  Survey { requested, tracker: Tracker(surface, in_cut, broke_at) }
 }
 
 // Once this is true, the survey needs no more of the job.
@@ -87,7 +101,7 @@ pub fn Survey.read(edit self, chunk: [u8]) fails BadJob {
   // A job of any size is scanned in the survey's own few kilobytes.
   claim never allocates
 
-  claim @is_for(old @requested, old @tracker.surface, old @tracker.in_cut)
+  claim @is_for(old @requested, old @tracker.surface, old @tracker.in_cut, old @tracker.broke_at)
   claim if succeeds { @bytes_read == old @bytes_read + chunk.size }
 
   // Given the job's next bytes, it keeps up with the plain survey, or fails as that does.
@@ -151,7 +165,7 @@ pub fn Survey.finish(edit self) -> Tracker fails BadJob {
 }
 
 fn Survey.run_line(edit self, next_offset: Size) fails BadJob {
-  claim @is_for(old @requested, old @tracker.surface, old @tracker.in_cut)
+  claim @is_for(old @requested, old @tracker.surface, old @tracker.in_cut, old @tracker.broke_at)
   claim every job: List<u8> {
     if (old self).has_whole_line(job, next_offset) {
       (if succeeds { @is_at(job, next_offset) })
@@ -167,7 +181,7 @@ fn Survey.run_line(edit self, next_offset: Size) fails BadJob {
 
   @tracker.run(@scanner.block, @line) catch mistake { fail :mistake(@line.number, mistake) }
 
-  // The machine never ran what comes after M2, so the bit can't have broken there.
+  // The machine never ran what comes after M2, so it can't have reached a line there.
   if @scanner.block.stop is some(:end) and @line.number < @requested {
     fail :ends_early(@line.number)
   }

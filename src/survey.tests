@@ -8,7 +8,7 @@ fn survey(
   chunk_size: Int = 4096,
   in_cut: Bool = false,
 ) -> Tracker {
-  var so_far = Survey(line, surface, in_cut)
+  var so_far = Survey(line, surface, in_cut, broke_at: line)
   for chunk in job.chunks(chunk_size) { so_far.read(chunk) }
   so_far.finish()
 }

@@ -40,6 +40,11 @@ grep -vF '(come down quickly)' quick | cmp - out
 "$PROGRAM" job 10000001 --in-cut --list > out
 tail -n 1 out | grep -qxF -- '--back 15: line 9999986, at X9999.983 Y0 Z-10.999983, with T1'
 
+# The break can be any number of cuts before the line that the machine reached.
+"$PROGRAM" job 10000002 --broke-at 1003 --in-cut --plunge 300 > out
+grep -qF '(Restart from line 1003)' out
+grep -qF 'G53 G1 Z-1.001 F300 ' out
+
 # A pause and a wait are remembered from any distance back, and through any number of entries.
 {
   printf 'G4 P30\nZ5\n'

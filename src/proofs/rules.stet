@@ -11,7 +11,7 @@ spec fn is_entry_at(slot: Entry?, job: [u8], line: Int) -> Bool {
 }
 
 spec fn has_tracked(tracker: Tracker, job: [u8], count: Int) -> Bool {
-  found = entry_lines(job, count, tracker.surface, tracker.in_cut)
+  found = entry_lines(job, min(tracker.broke_at, count), tracker.surface, tracker.in_cut)
   after_lines(job, count) returns machine
     and tracker.machine == machine
     and highest_by(job, count) returns highest
@@ -27,14 +27,19 @@ spec fn has_tracked(tracker: Tracker, job: [u8], count: Int) -> Bool {
     }
 }
 
-proof fn tracks_lines(job: [u8], count: Int, requested: LineNumber, surface: Length, in_cut: Bool) {
-  require job.size <= Size.max_items() and 0 <= count <= requested
+proof fn tracks_lines(job: [u8], count: Int, request: Request) {
+  require job.size <= Size.max_items() and 0 <= count <= request.line
   decreases count
-  claim if first_lines(job, count, requested, surface, in_cut) returns tracker {
-    tracker.surface == surface and tracker.in_cut == in_cut and has_tracked(tracker, job, count)
+  claim if first_lines(
+    job, count, request.line, request.surface, request.in_cut, request.broke_at,
+  ) returns tracker {
+    tracker.surface == request.surface
+      and tracker.in_cut == request.in_cut
+      and tracker.broke_at == request.broke_at
+      and has_tracked(tracker, job, count)
   }
 
-  if count > 0 { tracks_lines(job, count - 1, requested, surface, in_cut) }
+  if count > 0 { tracks_lines(job, count - 1, request) }
 }
 
 proof fn runs_again(job: [u8], line: Int, surface: Length, in_cut: Bool) {
@@ -52,8 +57,9 @@ proof fn starts_in_order(job: [u8], last: Int) {
 // Any safe opening for the tracker's entry meets the request.
 pub proof fn is_met(request: Request, job: [u8], tracker: Tracker, entry: Entry, opening: [u8]) {
   require job.size <= Size.max_items()
-  require plain_survey(job, request.line, request.surface, request.in_cut) returns found
-    and found == tracker
+  require plain_survey(
+    job, request.line, request.surface, request.in_cut, request.broke_at,
+  ) returns found and found == tracker
 
   spec clearance = request.clearance else tracker.highest
   spec goal = Goal {
@@ -73,7 +79,7 @@ pub proof fn is_met(request: Request, job: [u8], tracker: Tracker, entry: Entry,
   claim request.is_met_by(job, opening, entry.line.offset)
   claim request.may_pass_pause or is_after_pauses(job, entry.line.offset, request.line)
 
-  tracks_lines(job, request.line, request.line, request.surface, request.in_cut)
+  tracks_lines(job, request.line, request)
   prove request.chosen_line(job) == entry.line.number
   runs_again(job, entry.line.number, request.surface, request.in_cut)
   starts_in_order(job, entry.line.number)
@@ -82,8 +88,9 @@ pub proof fn is_met(request: Request, job: [u8], tracker: Tracker, entry: Entry,
 // The tracker shows whether a request is possible, and what bars it if it isn't.
 pub proof fn can_plan(request: Request, job: [u8], tracker: Tracker) {
   require job.size <= Size.max_items()
-  require plain_survey(job, request.line, request.surface, request.in_cut) returns found
-    and found == tracker
+  require plain_survey(
+    job, request.line, request.surface, request.in_cut, request.broke_at,
+  ) returns found and found == tracker
 
   spec clearance = request.clearance else tracker.highest
   spec has_clearance = clearance > tracker.surface and clearance >= tracker.highest
@@ -98,5 +105,5 @@ pub proof fn can_plan(request: Request, job: [u8], tracker: Tracker) {
     request.is_stalled_at(job, entry.line.number) == has_clearance
   }
 
-  tracks_lines(job, request.line, request.line, request.surface, request.in_cut)
+  tracks_lines(job, request.line, request)
 }

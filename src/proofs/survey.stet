@@ -22,6 +22,7 @@ spec fn Survey.has_run_lines(self, job: [u8]) -> Bool {
       @requested,
       @tracker.surface,
       @tracker.in_cut,
+      @tracker.broke_at,
     ) returns tracker
     and tracker == @tracker
 }
@@ -42,7 +43,9 @@ spec fn Survey.has_whole_line(self, job: [u8], next_offset: Int) -> Bool {
 spec fn Survey.stops_with_line(self, job: [u8], number: Int) -> Bool {
   require job.size <= Size.max_items() and 0 <= number <= @requested
 
-  if first_lines(job, number, @requested, @tracker.surface, @tracker.in_cut) fails problem {
+  if first_lines(
+    job, number, @requested, @tracker.surface, @tracker.in_cut, @tracker.broke_at,
+  ) fails problem {
     @expected(job) fails problem
   }
 }
