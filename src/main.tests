@@ -872,6 +872,53 @@ test "the quick move stops at the surface, above a cut that's deeper than MM" wi
   })
 }
 
+test "the quick move leaves a gap above the wood, over a cut that starts in it" with scenarios {
+  with_tool(() => {
+    write_file("job", "S18000 M3\nG0 Z15\nG1 Z-6 F600\nX100\nX200\n")
+    expect run_command("job 5 --in-cut --plunge 100 --clearance 120 --approach 5") == printed("""
+      (Restart from line 5)
+      G21 G53 G0 Z120                 (rise to clearance height)
+      T1 M6                           (load and measure the new bit)
+      S18000 M3 M9                    (restore the spindle and the extractor)
+      G4 P5                           (let the spindle reach its speed)
+      G53 G0 X100 Y0                  (travel to the entry point)
+      G53 G0 Z5                       (come down quickly)
+      G53 G1 Z-6 F100                 (come down into the cut)
+      F600                            (restore the feed)
+      {zero_offsets}
+      G21 G90 G54 G1 T1               (restore the modes and the next bit)
+      (The job goes on from its line 5)
+      X200
+
+      """)
+  })
+}
+
+test "the quick move is left out if that gap reaches up to clearance height" with scenarios {
+  with_tool(() => {
+    write_file("job", thick_board)
+    arguments = "job 9 --surface 18 --in-cut --plunge 100 --clearance 33"
+    expect run_command("{arguments} --approach 15") == printed("""
+      (Restart from line 9)
+      G21 G53 G0 Z33                  (rise to clearance height)
+      T1 M6                           (load and measure the new bit)
+      S18000 M3 M9                    (restore the spindle and the extractor)
+      G4 P5                           (let the spindle reach its speed)
+      G53 G0 X100 Y0                  (travel to the entry point)
+      G53 G1 Z6 F100                  (come down into the cut)
+      F600                            (restore the feed)
+      {zero_offsets.replace("P1 X0 Y0 Z0 ", "P1 X0 Y0 Z18")}
+      G21 G90 G54 G1 T1               (restore the modes and the next bit)
+      (The job goes on from its line 9)
+      X50
+      Z-18.2
+      X100
+
+      """)
+    check_quick_move(arguments, approach: "14.999999", z: "32.999999")
+  })
+}
+
 test "an approach has to be above 0, and written as a clearance is" with scenarios {
   with_tool(() => {
     write_file("job", two_slots)
