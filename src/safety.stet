@@ -54,22 +54,22 @@ pub data Goal {
   surface: Length,
   longest_wait: Amount,
   plunge_feed: Feed? = none,
-  approach: Gap? = none,  // The tool may come down quickly until it's this far above the target.
+  approach: Gap? = none,  // A quick move ends this far above both the target and the wood.
 }
 
 // The spindle needs 5 seconds, or the job's longest wait before the entry if that's longer.
 pub spec fn Goal.wait(self) -> Int { max(5 * one, @longest_wait) }
 
 // The last stretch of the way down begins here. Only an approach puts that below clearance height,
-// and then it's the lowest place in the air that's at least that far above the target.
+// and then it's the lowest place that's at least that far above both the target and the wood.
 spec fn Goal.last_stretch_from(self) -> Int {
   gap = @approach else return @clearance
-  min(@clearance, max(@surface, @target.position.z + gap))
+  min(@clearance, max(@surface + gap, @target.position.z + gap))
 }
 
-// Whether an approach was asked for, and this is in the air and at least that far above the target.
+// Whether an approach was asked for, and this is at least that far above the wood and the target.
 spec fn Goal.allows_speed_at(self, z: Length) -> Bool {
-  @approach is some(gap) and z >= @surface and z - @target.position.z >= gap
+  @approach is some(gap) and z - @surface >= gap and z - @target.position.z >= gap
 }
 
 // The new bit is turning and at the target. If it has just moved, it came straight down the whole
