@@ -1,10 +1,7 @@
 # Notes
 
 ## Open questions about the spec
-Where should the quick move stop if `--approach MM` is less than the depth at which a cut starts?
-The ticket says MM above the start, but with `--in-cut` that's a rapid move into the wood, which
-rule 9 forbids. So it stops at the surface, and the rest is at the plunge feed. That leaves no gap
-above the wood. Would you rather it stopped MM above the surface there?
+None.
 
 ## Rules that must always hold
 1. No cut is skipped, and no more is repeated than has to be: the restart is the latest entry point
@@ -27,7 +24,7 @@ above the wood. Would you rather it stopped MM above the surface there?
    where the original had the tool before the chosen line. `--approach` only speeds up the part of
    that descent that's through the air, and never any below the surface.
 10. The quick move of `--approach MM` only starts once the new bit is loaded and the spindle has had
-    its wait, and it never ends less than MM above the chosen move's start.
+    its wait, and it never ends less than MM above the chosen move's start, or above the wood.
 
 ## Other rules that a user would notice
 - The machine language is the one in README.md, and no real controller's. A job starts at X0 Y0 Z0

@@ -136,9 +136,9 @@ S0, it's refused.
 
 ## Coming down quickly through the air
 From a tall clearance, a gentle plunge takes a long time. With `--approach MM`, a rapid move first
-takes the new bit straight down to MM above the start of the chosen move, once the spindle has had
-its wait. The usual line covers the rest of the way. MM is in millimetres, whatever the job's units,
-and is above 0. It goes with any of the other options, or alone:
+takes the new bit straight down, once the spindle has had its wait. It stops MM above the start of the
+chosen move or the surface, whichever is higher, and the usual line covers the rest of the way. MM is
+in millimetres, whatever the job's units, and is above 0. It goes with any other option, or alone:
 
     $ tmp/restart examples/panel.nc 12 --clearance 120 --plunge 100 --approach 5 | head -n 9
     (Restart from line 11)
@@ -151,11 +151,7 @@ and is above 0. It goes with any of the other options, or alone:
     G53 G1 Z2.54 F100               (come down to where the entry starts)
     F508                            (restore the feed)
 
-The quick move is left out if it wouldn't end below the height at which the tool travels.
-
-**It never goes into the wood.** With `--in-cut`, if the cut starts more than MM below the surface,
-the quick move stops at the surface. That leaves no gap, so check `--surface`, or give an MM that's
-more than the cut's depth.
+The quick move is left out if it wouldn't end below clearance height.
 
 ## The machine language
 A line holds words, in any order. A word is a letter, in either case, and then a number with up to 9
@@ -222,7 +218,7 @@ wood" is whatever is below `--surface`, and nothing proves that clearance height
   extractor are set as the entry has them, and the spindle has had its wait. That's 5 seconds, or the
   longest single `G4` before the entry's line if that's longer. No step waits longer than that.
 - The quick move of `--approach MM` waits for all of that too. It never ends less than MM above the
-  entry's start, or in the wood, though it may end right at the surface.
+  entry's start, or less than MM above the wood.
 - Any other move down below clearance height is no faster than the entry's own move, which may be a
   rapid one. If you give `--plunge`, it's no faster than that either.
 - No step ends in the wood without `--in-cut`. With it, the bit only gets there by one `G1` straight

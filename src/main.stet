@@ -47,7 +47,7 @@ data Options {
   past_pause: Bool,       // allow going back past an M0, once the work is as it was before it
   clearance: Height?,     // the Z to travel at (default and lowest: the highest the job has been)
   plunge: Speed?,         // come down no faster than this many millimetres a minute
-  approach: Distance?,    // first come down quickly through the air, to this far above the entry
+  approach: Distance?,    // first come down quickly, to this far above the entry and the wood
   surface: Height = 0,    // the Z of the top of the wood
 }
   where not list or out is none, "--list prints, so it can't go with --out",

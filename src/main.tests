@@ -849,26 +849,30 @@ test "the quick move is written even if the rest of the way is rapid too" with s
   })
 }
 
-test "with --in-cut, the quick move stops above the chosen cut's start" with scenarios {
+test "with --in-cut, the quick move stops above a cut that starts in the air" with scenarios {
   with_tool(() => {
     write_file("job", two_slots)
     check_quick_move("job 11 --in-cut --plunge 300 --clearance 60", approach: "0.5", z: "3.5")
-
-    // This cut starts at Z-6.
-    check_quick_move("job 12 --in-cut --plunge 300", approach: "8", z: "2")
-    check_quick_move("job 12 --in-cut --plunge 300", approach: "6.000001", z: "0.000001")
   })
 }
 
-test "the quick move stops at the surface, above a cut that's deeper than MM" with scenarios {
+test "the quick move stops MM above the surface, however deep the cut starts" with scenarios {
   with_tool(() => {
+    // This cut starts at Z-6.
     write_file("job", two_slots)
-    for approach in ["0.000001", "2", "5.999999", "6"] {
-      check_quick_move("job 12 --in-cut --plunge 300", approach, z: "0")
-      check_quick_move("job 12 --in-cut --plunge 300 --surface 2.5", approach, z: "2.5")
+    for (approach, raised) in [
+      ("0.000001", "2.500001"),
+      ("2", "4.5"),
+      ("5.999999", "8.499999"),
+      ("6", "8.5"),
+      ("6.000001", "8.500001"),
+      ("8", "10.5"),
+    ] {
+      check_quick_move("job 12 --in-cut --plunge 300", approach, z: approach)
+      check_quick_move("job 12 --in-cut --plunge 300 --surface 2.5", approach, z: raised)
     }
 
-    check_quick_move("job 12 --in-cut --plunge 300 --surface -1", approach: "2", z: "-1")
+    check_quick_move("job 12 --in-cut --plunge 300 --surface -1", approach: "2", z: "1")
   })
 }
 
@@ -1282,8 +1286,9 @@ fn check_restart(job: [Text], asked: Asked, take stopped: Router) {
   }
 
   var slow_from = clearance
-  if asked.approach is some(gap) and chosen.from[2] + gap * millimetre < clearance {
-    slow_from = max(chosen.from[2] + gap * millimetre, surface)
+  stay_above = if starts_in_wood { surface } else { chosen.from[2] }
+  if asked.approach is some(gap) and stay_above + gap * millimetre < clearance {
+    slow_from = stay_above + gap * millimetre
     quick = moves[2]
     expect quick.motion == "G0" and quick.to == [chosen.from[0], chosen.from[1], slow_from]
     expect (quick.bit, quick.spindle, quick.rpm) == (chosen.bit, chosen.spindle, chosen.rpm)
@@ -1327,7 +1332,7 @@ fn check_every_line(seed: u64, surface: SampleSurface) {
     check_restart(job, Asked { ..asked, plunge, in_cut: true }, stopped)
     check_restart(job, Asked { line, surface, plunge, in_cut: true }, stopped)
 
-    // These end below, at and above the surface, and the same for the clearance.
+    // These end below, at and above the clearance.
     approach = [1, 2, 30][rng.below(3)]
     quickly = Asked { ..asked, approach }
     choices = [quickly, Asked { ..quickly, plunge }, Asked { ..quickly, plunge, in_cut: true }]

@@ -71,10 +71,10 @@ fn go_to_entry(goal: Goal) -> List<Step> {
 }
 
 // Returns the height at which the quick move ends, or none if there's no such move. It's only for
-// the air, so above a cut that's deeper than the approach, it stops at the surface.
+// the air, so above a cut that starts in the wood, its gap is measured from the surface.
 fn quick_stop(goal: Goal) -> Length? {
   approach = try goal.approach
-  z = max(goal.target.position.z + approach, goal.surface)
+  z = max(goal.target.position.z, goal.surface) + approach
   if z < goal.clearance { z } else { none }
 }
 

@@ -65,8 +65,8 @@ test "the text takes any stopped machine up, across and down to the target" (
     Point { ..stopped.position, z: height },
     Point { ..target.position, z: height },
   ]
-  if approach is some(gap) and target.position.z + gap < height and surface < height {
-    expected.push(Point { ..target.position, z: max(target.position.z + gap, surface) })
+  if approach is some(gap) and target.position.z + gap < height and surface + gap < height {
+    expected.push(Point { ..target.position, z: max(target.position.z + gap, surface + gap) })
   }
 
   expected.push(target.position)

@@ -35,7 +35,7 @@ grep -qF 'G53 G1 Z-10.999998 F300 ' out
 tail -n 2 job > expected
 tail -n +18 out | cmp - expected
 "$PROGRAM" job 10000001 --in-cut --plunge 300 --approach 12 > quick
-grep -qF 'G53 G0 Z1.000002 ' quick
+grep -qF 'G53 G0 Z12 ' quick
 grep -vF '(come down quickly)' quick | cmp - out
 "$PROGRAM" job 10000001 --in-cut --list > out
 tail -n 1 out | grep -qxF -- '--back 15: line 9999986, at X9999.983 Y0 Z-10.999983, with T1'
