@@ -59,6 +59,12 @@ for arguments in '4' '4 --list' '4 --out /dev/stdout' '4 --out /dev/stderr' '4 -
   done
 done
 
+# Nor does the help, or the message for a wrong command line.
+for command in '--in-cut >> job 2>&1' '--help >> job' '--approach 0 2<> job'; do
+  expect_exit 2 sh -c "\"\$0\" job 4 $command" "$PROGRAM"
+  cmp job original
+done
+
 # A pipe can't be read twice.
 mkfifo pipe
 expect_exit 2 "$PROGRAM" pipe 4
