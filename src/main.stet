@@ -23,6 +23,9 @@ claim never uses Stdout except [io.save_or_print, io.write_stdout, cli.read, cli
 claim before io.save_or_print(out, _) { is_known_not_to_be_job(out else standard_output) }
 claim before io.write_stdout(_) { is_known_not_to_be_job(standard_output) }
 
+// The help isn't printed before there has been a chance to see where it would go.
+claim before cli.read(_, _, _, _, prints_help) { not prints_help }
+
 spec fn is_known_not_to_be_job(place: Path) -> Bool {
   any io.is_same_file(first, second) returned is_same {
     not is_same

@@ -1066,6 +1066,23 @@ test "a wrong command line or a missing job exits with 2" with scenarios {
   })
 }
 
+// On the simulated machine, this only changes what the command finds when it looks.
+fn send_errors_to_unreadable_panel() {
+  io.make_folders("/dev")
+  file_details.make_symlink("/here/panel", "/dev/stderr")
+  file_details.chmod("panel", 0o200)
+}
+
+test "nothing is said into the job, even if it can't be read" with scenarios {
+  with_tool(() => {
+    main_host().run_function(() => {
+      send_errors_to_unreadable_panel() catch e { panic("the disk couldn't be set up: {e}") }
+    })
+
+    expect run_command("panel 12") == CommandResult { exit_code: 2 }
+  })
+}
+
 test "--out saves the restart, but never over the job or after a refusal" with scenarios {
   with_tool(() => {
     expect run_command("panel 12 -o new") == CommandResult {}

@@ -65,6 +65,31 @@ for command in '--in-cut >> job 2>&1' '--help >> job' '--approach 0 2<> job'; do
   cmp job original
 done
 
+# That holds wherever the job's name stands, and whatever the other words are.
+ln -s loop loop
+long_name=$(printf '%0300d' 0)
+for arguments in 'job' '4 job' 'job 0' 'job 4 5' 'job 4 --back' 'job 4 --broke-at 5' '--oops link 4' \
+  '--out ./job' 'job 4 --list -o new' "'' loop $long_name job/x . -- job" '-h job' 'link 4 --help'; do
+  for redirection in '>> job' '1<> link' '2>> hard_link' '2<> job' '>> job 2>&1'; do
+    expect_exit 2 sh -c "\"\$0\" $arguments $redirection" "$PROGRAM"
+    cmp job original
+    [ ! -s out ]
+    case "$arguments $redirection" in
+      *2[\<\>]*) ;;
+      *-h*) expect_text err 'standard output is the job itself' ;;
+      *) expect_text err '(see --help)' ;;
+    esac
+  done
+done
+
+# They're still said to a file that no word names, and to anything that isn't a regular file.
+expect_exit 2 "$PROGRAM" job 4 --oops '' loop "$long_name" job/x .
+echo 'restart: unknown option --oops (see --help)' | cmp - err
+expect_exit 0 "$PROGRAM" job 4 --help
+expect_text out usage
+"$PROGRAM" job 4 --out /dev/stdout --help | cmp - out
+"$PROGRAM" job 4 --out /dev/stderr --oops 2>&1 | grep -qF 'unknown option --oops'
+
 # A pipe can't be read twice.
 mkfifo pipe
 expect_exit 2 "$PROGRAM" pipe 4
