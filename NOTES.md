@@ -61,6 +61,6 @@ None.
 - The job has to be a regular file, and not a pipe. If it changes during a run, the run fails.
   Renaming it, replacing it or changing its permissions counts as a change.
 - Neither `--out` nor the output that's printed can go to the job itself, as with `>> JOB`. If
-  standard error goes there, the command exits with 2 and says nothing.
+  standard error goes there, the command exits with 2 and says nothing, even for `--help`.
 - A run that fails leaves an earlier `--out` file as it was. One that's killed may leave a hidden
   draft beside it, which the next save there removes.

@@ -80,6 +80,10 @@ only use it if the exit code is 0.
   differ from the command's.
 - `> JOB` makes the shell empty the job before the command can refuse, so `--out` is the safe way to
   save.
+- The command says nothing into the job, and exits with 2 if its output or its errors lead there. If
+  the command line is wrong or asks for help, it can't tell which word is the job, so it takes any
+  regular file that one of the words names to be the job. So `--out log --oops 2> log` says nothing.
+  If you mistype the job's name as well, so that no word names it, it isn't protected.
 
 A job of ten million lines (273 MB) takes about 0.6 seconds, and about 1 MB of memory. With
 `--in-cut` it takes about a tenth longer.
@@ -204,7 +208,8 @@ wood" is whatever is below `--surface`, and nothing proves that clearance height
   Every other reason to refuse comes first, then the spindle, and then a pause.
 - Without `--past-pause`, the job goes on from after every pause up to and including LINE, whatever
   `--broke-at` says. **If the machine got further than LINE, a later pause isn't noticed.**
-- A restart or a list is only saved or printed after a check that it isn't going to the job.
+- A restart or a list is only saved or printed after a check that it isn't going to the job. The help
+  and the messages only go out after their stream has been checked too.
 - Scanning a chunk allocates no memory, and no job under 2^56 bytes makes the command's own code
   crash.
 
@@ -244,8 +249,7 @@ written, so they may come down faster than `--plunge`, or change the bit below c
   read from the right byte, with no limit on its length.
 - The command line, `--list` and the pauses that it names, the messages and the exit codes, and that
   a refusal writes no program.
-- That messages aren't written into the job. `--help` and the message for a wrong command line are
-  exceptions: they go wherever the shell sends them, even to the job.
+- That the check before the help or a message finds the job, under any of its names.
 - That a saved restart is whole or isn't there, even if the power is cut.
 - That the whole command's memory stays small. A test scans and copies a 6 MB job under a cap of 1 MB,
   with `--plunge`, `--in-cut` and `--approach` too.

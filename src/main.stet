@@ -7,6 +7,7 @@ import io
 import system
 import tasks
 import ./entries { Back, LineNumber, Tracker }
+import ./job_file { may_lead_to }
 import ./numbers { Feed, Gap, Length }
 import ./restart { Refusal, Restart }
 import ./rules { Request }
@@ -17,14 +18,43 @@ must only panic explicitly
 const standard_output: Path = "/dev/stdout"
 const standard_error: Path = "/dev/stderr"
 
+// The limits let any file be read, for the sake of a wrong command line, but only the job is
+// opened.
+claim before io.open(path) {
+  any cli.read<Options>(_, _, _, _, _) returned options {
+    path.display() == options.job.path().display()
+  }
+}
+
+claim never uses files except [
+  io.open,
+  io.File.stat,
+  io.File.read_at,
+  io.File.read_with,
+  io.File.fail_if_changed,
+  io.is_same_file,
+  file_details.metadata,
+  file_details.metadata_of,
+  io.save_or_print,
+]
+
 // A restart or a list only goes to a place that's known not to be the job.
-claim never uses files except [files.read, io.save_or_print]
 claim never uses Stdout except [io.save_or_print, io.write_stdout, cli.read, cli.report]
 claim before io.save_or_print(out, _) { is_known_not_to_be_job(out else standard_output) }
 claim before io.write_stdout(_) { is_known_not_to_be_job(standard_output) }
 
-// The help isn't printed before there has been a chance to see where it would go.
+// The help and the messages only go to a stream that has been looked at first.
+claim never uses Log except [io.report, cli.report]
 claim before cli.read(_, _, _, _, prints_help) { not prints_help }
+claim before io.report(_, _) { has_passed(standard_error) }
+
+claim before cli.report(e) {
+  has_passed(if e.reason == :help { standard_output } else { standard_error })
+}
+
+spec fn has_passed(stream: Path) -> Bool {
+  any may_lead_to(checked, _) returned false { checked.display() == stream.display() }
+}
 
 spec fn is_known_not_to_be_job(place: Path) -> Bool {
   any io.is_same_file(first, second) returned is_same {
@@ -289,9 +319,23 @@ fn run(options: Options) {
   }
 }
 
+// Gives the help, or says what's wrong. Either way, any of the words may have been meant as the
+// job.
+fn report_usage(usage: cli.Error) -> u8 {
+  words: List<Path> = Env.args().map(word => "{word}")
+  if may_lead_to(standard_error, words) { return 2 }
+  if usage.reason == :help and may_lead_to(standard_output, words) {
+    return cli.report(cli.invalid("restart", "standard output is the job itself"))
+  }
+
+  cli.report(usage)
+}
+
 fn main() -> u8 {
-  options = cli.read<Options>("restart") catch e { return cli.report(e) }
+  options = cli.read<Options>("restart", prints_help: false) catch e { return report_usage(e) }
   run(options) catch e {
+    // A run can fail before it has checked its outputs, as when the job can't be opened.
+    if may_lead_to(standard_error, [options.job.path()]) { return 2 }
     return match e {
       BadJob(problem) => io.report(1, "restart: {problem}")
       Refusal(refusal) => io.report(1, "restart: {refusal}")
