@@ -64,6 +64,7 @@ spec fn is_known_not_to_be_job(place: Path) -> Bool {
   }
 }
 
+type BrokenLine = Int where it >= 1
 type Height = Decimal(6) where -1_000_000_000 < it < 1_000_000_000
 type Speed = Decimal(6) where 0 < it < 1_000_000_000
 type Distance = Decimal(6) where 0 < it < 1_000_000_000
@@ -72,7 +73,7 @@ type Distance = Decimal(6) where 0 < it < 1_000_000_000
 data Options {
   job: cli.File,          // the cutting program
   line: LineNumber,       // the line of the file that the machine had reached, counting from 1
-  broke_at: LineNumber?,  // if the bit broke before LINE, give that line here and not as LINE
+  broke_at: BrokenLine?,  // if the bit broke before LINE, give that line here and not as LINE
   out: cli.File?,         // save the new program here instead of printing it
   list: Bool,             // list the recent entry points instead of writing a program
   back: Back = 0,         // restart this many entry points before the latest

@@ -1022,6 +1022,8 @@ test "--broke-at is from 1 to LINE, and the help advises it" with scenarios {
       expect result.exit_code == 2 and result.stdout == "" and result.stderr.contains("--broke-at")
     }
 
+    expect run_command("job 9{flag} --broke-at -1")
+      == refused(2, "--broke-at must be at least 1 (see --help)")
     expect run_command("job 9{flag} --broke-at 9") == printed(run_command("job 9{flag}").stdout)
     expect run_command("job 9{flag} --broke-at 1") == refused(1, "{Refusal.no_entry}")
 
