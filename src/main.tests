@@ -1077,10 +1077,7 @@ fn send_errors_to_unreadable_panel() {
 
 test "nothing is said into the job, even if it can't be read" with scenarios {
   with_tool(() => {
-    main_host().run_function(() => {
-      send_errors_to_unreadable_panel() catch e { panic("the disk couldn't be set up: {e}") }
-    })
-
+    on_disk(() => send_errors_to_unreadable_panel())
     expect run_command("panel 12") == CommandResult { exit_code: 2 }
   })
 }
@@ -1204,6 +1201,80 @@ test "whenever the job is edited, a run gives one version's answer or fails" wit
       expect result.exit_code == 2 and saved is none
       expect result.stderr == "restart: \"job\": it has changed since it was read\n"
     }
+  })
+}
+
+// The ways in which JOB, a link to folder/job, can come to name another file or none.
+type Swap = replace_file | remove_file | repoint_link | remove_link | loop_link | replace_folder
+
+fn lay_out_jobs() {
+  for name in ["link", "folder", "other", "old"] { io.remove_tree("./{name}") }
+  for (folder, job) in [("folder", "X1 Z5\nZ-1\n"), ("other", "X2 Z6\nZ-1\nG81\n")] {
+    io.make_folders("./{folder}")
+    io.save("./{folder}/job", job)
+  }
+
+  file_details.make_symlink("folder/job", "link")
+  io.save("new", "an earlier restart")
+}
+
+fn swap_job(swap: Swap) {
+  match swap {
+    :replace_file => io.rename("other/job", "folder/job")
+    :remove_file => io.remove("folder/job")
+    :repoint_link | :remove_link | :loop_link => {
+      io.remove("link")
+      if swap == :repoint_link { file_details.make_symlink("other/job", "link") }
+      if swap == :loop_link { file_details.make_symlink("link", "link") }
+    }
+    :replace_folder => {
+      io.rename("folder", "old")
+      io.rename("other", "folder")
+    }
+  }
+}
+
+fn on_disk(change: fn() fails io.Error) {
+  main_host().run_function(() => change() catch e { panic("the disk couldn't be changed: {e}") })
+}
+
+test "whenever JOB comes to name another file or none, the run says so" with scenarios {
+  with_tool(() => {
+    // The last two are refused, and each job has its own message.
+    arguments =
+      each("link 2", "link 2 --list", "link 2 -o new", "link 2 --clearance 1", "link 3 -o new")
+    swap = each(Swap.all)
+    on_disk(() => lay_out_jobs())
+    changed = (refused(2, `"link": it has changed since it was read`), read_file("new"))
+    from_original = (run_command(arguments), read_file("new"))
+    on_disk(() => lay_out_jobs())
+    on_disk(() => swap_job(swap))
+    from_swapped = (run_command(arguments), read_file("new"))
+
+    var missed = 0
+    for operation in 1..=50 {
+      on_disk(() => lay_out_jobs())
+      (result, swapped) = sim.pause_at_file_operation(
+        operation,
+        1m,
+        () => run_command(arguments),
+        _ => on_disk(() => swap_job(swap)),
+      )
+
+      outcome = (result, read_file("new"))
+      if operation == 50 { expect swapped is none }  // So no operation was left out.
+      if swapped is none {
+        expect outcome == from_original
+      } else if outcome == from_original {
+        missed += 1
+      } else if outcome != from_swapped {
+        // What has already been printed can't be taken back.
+        expect (CommandResult { ..result, stdout: "" }, read_file("new")) == changed
+      }
+    }
+
+    // A save can't be taken back once its draft is being renamed, and its folder synced.
+    expect missed == if arguments == "link 2 -o new" { 2 } else { 0 }
   })
 }
 

@@ -38,3 +38,26 @@ sed -i 's/X4/X5/' job
 cat pipe > out
 expect_change_noticed 'sed -i'
 [ ! -s out ]
+
+# A pipe that's already full holds up the last write, after the job has been read.
+for arguments in '4' '4 --list' '4 --out pipe'; do
+  for change in 'ln -sf other link' 'rm link' 'mv folder old; cp -r old folder' 'echo M2 >> link'; do
+    rm -rf folder old link
+    mkdir folder
+    cp job folder/job
+    cp job other
+    ln -s folder/job link
+
+    exec 3<> pipe
+    dd if=/dev/zero of=pipe bs=4096 oflag=nonblock 2> /dev/null || true
+    "$PROGRAM" link $arguments > pipe 2> err 3>&- &
+    program=$!
+    await_program
+    sleep 0.2
+    eval "$change"
+    exec 4< pipe 3>&-
+    cat <&4 > /dev/null
+    exec 4<&-
+    expect_change_noticed "$arguments, and then $change"
+  done
+done
