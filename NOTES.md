@@ -1,7 +1,10 @@
 # Notes
 
 ## Open questions about the spec
-None.
+Should a save fail if the job is replaced in its very last instant, while the finished restart is
+being renamed into place? The ticket says that any run fails if JOB names another file at its end, but
+rule 4 says that a run that fails writes no program. So a save's last look at the job comes just before
+that rename, once the restart is on the disk, and a later change counts as being after the run.
 
 ## Rules that must always hold
 1. No cut is skipped, and no more is repeated than has to be: the restart is the latest entry point
@@ -59,7 +62,8 @@ None.
 - `--list` takes no notice of `--back`, `--clearance`, `--past-pause`, or a valid `--plunge` or
   `--approach`.
 - The job has to be a regular file, and not a pipe. If it changes during a run, the run fails.
-  Renaming it, replacing it or changing its permissions counts as a change.
+  Renaming it, replacing it or changing its permissions counts as a change, and so does JOB coming to
+  name another file or none. That's reported in place of any refusal of the old job.
 - Neither `--out` nor the output that's printed can go to the job itself, as with `>> JOB`. If
   standard error goes there, the command exits with 2 and says nothing, even for `--help`.
 - A run that fails leaves an earlier `--out` file as it was. One that's killed may leave a hidden

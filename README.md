@@ -70,6 +70,9 @@ a file that can't be read or written. If a pipe closes while a program is printe
 `--out` saves the whole program to a file, or nothing. If you print it or send it to a pipe instead,
 only use it if the exit code is 0.
 
+It also exits with 2, and says that the job has changed, if the job is edited during the run, or if JOB
+names another file or none by the end of it, as when a link is repointed or a folder is replaced.
+
 **Take care:**
 
 - A pause after LINE isn't noticed, and nor is a higher clearance that the job needed there. So never
@@ -85,7 +88,7 @@ only use it if the exit code is 0.
   regular file that one of the words names to be the job. So `--out log --oops 2> log` says nothing.
   If you mistype the job's name as well, so that no word names it, it isn't protected.
 
-A job of ten million lines (273 MB) takes about 0.6 seconds, and about 1 MB of memory. With
+A job of ten million lines (273 MB) takes about 0.6 seconds, and about 2 MB of memory. With
 `--in-cut` it takes about a tenth longer.
 
 ## Coming down gently, and picking up inside a cut
@@ -254,6 +257,8 @@ written, so they may come down faster than `--plunge`, or change the bit below c
 - That the whole command's memory stays small. A test scans and copies a 6 MB job under a cap of 1 MB,
   with `--plunge`, `--in-cut` and `--approach` too.
 
-**Checked on every run:** that the job's size, modification time and status change time stay the
-same. An edit that changes none of them isn't noticed. That can happen on a disk with coarse times,
-such as a FAT one, or if the edit is made through a memory mapping.
+**Checked on every run:** that JOB still names the same file, with the same size, modification time and
+status change time. That's checked after the scan, and again after the last write. For a saved
+restart, that's just before it's renamed into place. An edit that changes none of them isn't noticed.
+That can happen on a disk with coarse times, such as a FAT one, or if the edit is made through a memory
+mapping.

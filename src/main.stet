@@ -2,12 +2,12 @@
 //
 // Scans the job as far as the line, and then writes a preamble and copies the rest of the job.
 import cli
+import file_changes { Writer }
 import file_details
 import io
 import system
-import tasks
 import ./entries { Back, LineNumber, Tracker }
-import ./job_file { may_lead_to }
+import ./job_file { Watch, may_lead_to }
 import ./numbers { Feed, Gap, Length }
 import ./restart { Refusal, Restart }
 import ./rules { Request }
@@ -18,8 +18,7 @@ must only panic explicitly
 const standard_output: Path = "/dev/stdout"
 const standard_error: Path = "/dev/stderr"
 
-// The limits let any file be read, for the sake of a wrong command line, but only the job is
-// opened.
+// The limits let any file be read, because of wrong command lines, but only the job is opened.
 claim before io.open(path) {
   any cli.read<Options>(_, _, _, _, _) returned options {
     path.display() == options.job.path().display()
@@ -31,16 +30,22 @@ claim never uses files except [
   io.File.stat,
   io.File.read_at,
   io.File.read_with,
-  io.File.fail_if_changed,
+  io.stat,
+  io.stat_no_follow,
   io.is_same_file,
   file_details.metadata,
   file_details.metadata_of,
+  Disk.save_target,
   io.save_or_print,
+  file_changes.save_by_writer,
+  Writer.add,
+  Writer.sync,
 ]
 
 // A restart or a list only goes to a place that's known not to be the job.
 claim never uses Stdout except [io.save_or_print, io.write_stdout, cli.read, cli.report]
 claim before io.save_or_print(out, _) { is_known_not_to_be_job(out else standard_output) }
+claim before file_changes.save_by_writer(out, _, _) { is_known_not_to_be_job(out) }
 claim before io.write_stdout(_) { is_known_not_to_be_job(standard_output) }
 
 // The help and the messages only go to a stream that has been looked at first.
@@ -106,23 +111,6 @@ fn Options.broken_line(self) -> LineNumber { @broke_at else @line }
 fn Options.plunge_feed(self) -> Feed? { (try @plunge).units }
 
 fn Options.approach_gap(self) -> Gap? { (try @approach).units }
-
-// This is longer than one step of the clock that gives files their times, except on a FAT disk.
-const disk_tick = 20ms
-
-// Returns what `reads` does, but fails if the job was changed meanwhile. An edit can keep a file's
-// size and put its modification time back, but it can't put back the time of its last status
-// change.
-fn fail_if_touched<T: Owned, E>(job: io.File, reads: fn() -> T fails E | io.Error) -> T
-    fails E | io.Error {
-  changed = file_details.metadata_of(job).changed
-
-  // An edit in the same tick gets the same time, so it has to be over before the reads begin.
-  _ = tasks.sleep(disk_tick)
-  answer = job.fail_if_changed(reads)
-  if file_details.metadata_of(job).changed != changed { fail job.error(:changed) }
-  answer
-}
 
 spec fn Options.survey_of(self, contents: [u8]) -> Tracker fails BadJob {
   require contents.size <= Size.max_items()
@@ -190,7 +178,7 @@ fn Options.plan(self, tracker: Tracker) -> Restart {
   restart.plan(tracker, @back, clearance, @past_pause, @plunge_feed(), @approach_gap())
 }
 
-fn prepare(job: io.File, options: Options) -> Program {
+fn prepare(job: io.File, watch: Watch, options: Options) -> Program {
   proved require not options.list
 
   // If the file doesn't change meanwhile, the program keeps the rules for what it holds.
@@ -231,7 +219,7 @@ fn prepare(job: io.File, options: Options) -> Program {
     }
   }
 
-  tracker = fail_if_touched(job, () => scan(job, options))
+  tracker = watch.fail_if_touched(() => scan(job, options))
   prove every contents: List<u8> {
     if io.holds(job.name, contents) and options.request().is_possible(contents) {
       options.plan(tracker) returns _
@@ -274,23 +262,27 @@ fn prepare(job: io.File, options: Options) -> Program {
 // The job is read twice, since the entry point can be any distance back. A preamble from one
 // version of it mustn't be joined to the rest of another, so nothing is written if the job changes
 // during the scan, and nothing is saved if it changes before the copy ends.
-fn write_restart(job: io.File, options: Options) {
+fn write_restart(job: io.File, watch: Watch, options: Options, add: fn([u8]) fails io.Error) {
   proved require not options.list
 
   // The copy reads the job from the program's offset, with no limit, and no failed read is ignored.
   claim before io.File.read_with(file, at, max_bytes, _) {
     file.name == job.name
       and max_bytes == system.no_limit
-      and any prepare(_, _) returned program { at == program.rest_offset }
+      and any prepare(_, _, _) returned program { at == program.rest_offset }
   }
 
   claim if succeeds { io.File.read_with returned _ }
 
-  io.save_or_print(options.out?.path(), add => fail_if_touched(job, () => {
-    program = prepare(job, options)
-    add(program.opening)
-    job.read_with(at: program.rest_offset, chunk => add(chunk))
-  }))
+  program = prepare(job, watch, options)
+  add(program.opening)
+  watch.fail_if_touched(() => job.read_with(at: program.rest_offset, chunk => add(chunk)))
+}
+
+// Whether this is a file that's replaced whole, and not a pipe, a device or an open descriptor.
+fn is_saved_whole(out: Path) -> Bool {
+  found = if Disk.save_target(out) is :other(_) { io.stat(out) } else { io.stat_no_follow(out) }
+  found?.kind is none | some(:file)
 }
 
 // Standard error leads to the job, so even saying that would change it.
@@ -313,15 +305,27 @@ fn run(options: Options) {
   }
 
   check_outputs(options)
+  watch = Watch(options.job.path(), job)
   if options.list {
-    io.write_stdout(restart.list_choices(fail_if_touched(job, () => scan(job, options))))
+    watch.fail_if_touched(() => {
+      io.write_stdout(restart.list_choices(watch.fail_if_touched(() => scan(job, options))))
+    })
+  } else if options.out is some(out) and is_saved_whole(out.path()) {
+    // A failure has to leave the earlier file, so the last look comes before the draft replaces it.
+    // The sync can be slow, so that comes first.
+    file_changes.save_by_writer(out.path(), (edit draft) => watch.fail_if_touched(() => {
+      write_restart(job, watch, options, bytes => draft.add(bytes))
+      draft.sync()
+    }))
   } else {
-    write_restart(job, options)
+    // A pipe can hold up its opening and its last write for any length of time.
+    watch.fail_if_touched(() => {
+      io.save_or_print(options.out?.path(), add => write_restart(job, watch, options, add))
+    })
   }
 }
 
-// Gives the help, or says what's wrong. Either way, any of the words may have been meant as the
-// job.
+// Gives the help, or says what's wrong. Either way, any of the words may name the job.
 fn report_usage(usage: cli.Error) -> u8 {
   words: List<Path> = Env.args().map(word => "{word}")
   if may_lead_to(standard_error, words) { return 2 }

@@ -1240,9 +1240,16 @@ fn on_disk(change: fn() fails io.Error) {
 
 test "whenever JOB comes to name another file or none, the run says so" with scenarios {
   with_tool(() => {
-    // The last two are refused, and each job has its own message.
-    arguments =
-      each("link 2", "link 2 --list", "link 2 -o new", "link 2 --clearance 1", "link 3 -o new")
+    // Each has the number of file operations that follow its last look at the job. A save still has
+    // to put its synced draft in place or drop it, and a refusal has to see where it would be said.
+    (arguments, too_late) = each(
+      ("link 2", 0),
+      ("link 2 --list", 0),
+      ("link 2 -o new", 5),
+      ("link 2 --clearance 1", 1),
+      ("link 3 --list", 1),
+      ("link 3 -o new", 3),
+    )
     swap = each(Swap.all)
     on_disk(() => lay_out_jobs())
     changed = (refused(2, `"link": it has changed since it was read`), read_file("new"))
@@ -1273,8 +1280,7 @@ test "whenever JOB comes to name another file or none, the run says so" with sce
       }
     }
 
-    // A save can't be taken back once its draft is being renamed, and its folder synced.
-    expect missed == if arguments == "link 2 -o new" { 2 } else { 0 }
+    expect missed == too_late
   })
 }
 
