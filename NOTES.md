@@ -2,9 +2,9 @@
 
 ## Open questions about the spec
 Should a save fail if the job is replaced in its very last instant, while the finished restart is
-being renamed into place? The ticket says that any run fails if JOB names another file at its end, but
-rule 4 says that a run that fails writes no program. So a save's last look at the job comes just before
-that rename, once the restart is on the disk, and a later change counts as being after the run.
+being renamed into place? Any other run fails if JOB names another file at its end, but failing then
+would leave a saved program, against rule 4. So a save's last look at the job comes just before that
+rename, once the restart is on the disk, and a later change counts as being after the run.
 
 ## Rules that must always hold
 1. No cut is skipped, and no more is repeated than has to be: the restart is the latest entry point
@@ -27,7 +27,8 @@ that rename, once the restart is on the disk, and a later change counts as being
    where the original had the tool before the chosen line. `--approach` only speeds up the part of
    that descent that's through the air, and never any below the surface.
 10. The quick move of `--approach MM` only starts once the new bit is loaded and the spindle has had
-    its wait, and it never ends less than MM above the chosen move's start, or above the wood.
+    its wait, and it never ends less than MM above the chosen move's start, or less than MM above
+    the wood.
 
 ## Other rules that a user would notice
 - The machine language is the one in README.md, and no real controller's. A job starts at X0 Y0 Z0

@@ -32,15 +32,15 @@ Build it with `stet build -o tmp/restart`. Then, for a machine that had reached 
     G0 Z0.75
     M5 M9 M2
 
-LINE is always the line that the machine had reached. If the bit broke earlier than you noticed, give
-that line as `--broke-at N`, from 1 to LINE:
+LINE is always the line that the machine had reached. If the bit broke earlier than you noticed,
+give that line as `--broke-at N`, from 1 to LINE:
 
     $ tmp/restart examples/panel.nc 12 --broke-at 8 | head -n 1
     (Restart from line 7)
 
 Only entry points at or before N are then chosen, counted or listed. Pauses, the clearance, and the
-job's mistakes and its end still go by LINE. If you aren't sure where it broke, choose one of the last
-16 entry points:
+job's mistakes and its end still go by LINE. If you aren't sure where it broke, choose one of the
+last 16 entry points:
 
     $ tmp/restart examples/panel.nc 12 --list
     --back 0: line 11, at X279.4 Y279.4, with T2
@@ -70,8 +70,9 @@ a file that can't be read or written. If a pipe closes while a program is printe
 `--out` saves the whole program to a file, or nothing. If you print it or send it to a pipe instead,
 only use it if the exit code is 0.
 
-It also exits with 2, and says that the job has changed, if the job is edited during the run, or if JOB
-names another file or none by the end of it, as when a link is repointed or a folder is replaced.
+It also exits with 2, and says that the job has changed, if the job is edited during the run, or if
+JOB names another file or none by the end of it, as when a link is repointed or a folder is
+replaced.
 
 **Take care:**
 
@@ -131,8 +132,8 @@ A *cut* is a line whose move, of any kind, ends below the surface, from the job'
 on. The restart is the latest cut at or before LINE, or `--broke-at` if you give it, and that whole
 move is repeated. `--back` and `--list` count the last 16 cuts, and the list says where each one
 starts. The rules above for clearance, pauses and the spindle's wait apply, with the cut's line in
-place of the entry's. If the cut starts below the surface, and its move has the spindle stopped or at
-S0, it's refused.
+place of the entry's. If the cut starts below the surface, and its move has the spindle stopped or
+at S0, it's refused.
 
 **Take care with `--in-cut`:**
 
@@ -143,9 +144,10 @@ S0, it's refused.
 
 ## Coming down quickly through the air
 From a tall clearance, a gentle plunge takes a long time. With `--approach MM`, a rapid move first
-takes the new bit straight down, once the spindle has had its wait. It stops MM above the start of the
-chosen move or the surface, whichever is higher, and the usual line covers the rest of the way. MM is
-in millimetres, whatever the job's units, and is above 0. It goes with any other option, or alone:
+takes the new bit straight down, once the spindle has had its wait. It stops MM above the start of
+the chosen move or the surface, whichever is higher, and the usual line covers the rest of the way.
+MM is in millimetres, whatever the job's units, and is above 0. It goes with any other option, or
+alone:
 
     $ tmp/restart examples/panel.nc 12 --clearance 120 --plunge 100 --approach 5 | head -n 9
     (Restart from line 11)
@@ -257,8 +259,8 @@ written, so they may come down faster than `--plunge`, or change the bit below c
 - That the whole command's memory stays small. A test scans and copies a 6 MB job under a cap of 1 MB,
   with `--plunge`, `--in-cut` and `--approach` too.
 
-**Checked on every run:** that JOB still names the same file, with the same size, modification time and
-status change time. That's checked after the scan, and again after the last write. For a saved
-restart, that's just before it's renamed into place. An edit that changes none of them isn't noticed.
-That can happen on a disk with coarse times, such as a FAT one, or if the edit is made through a memory
-mapping.
+**Checked on every run:** that JOB still names the same file, with the same size, modification time
+and status change time. That's checked after the scan, and again after the last write. For a saved
+restart, that's just before it's renamed into place. An edit that changes none of them isn't
+noticed. That can happen on a disk with coarse times, such as a FAT one, or if the edit is made
+through a memory mapping.
