@@ -3,6 +3,7 @@ import ./blocks { Block }
 import ./machine { Machine, holds_move }
 import ./mistakes { Mistake }
 import ./numbers { Amount, Length }
+import ./request { Request }
 
 part proofs/entries
 
@@ -30,9 +31,7 @@ pub data Entry {
 }
 
 pub type Tracker {
-  pub readonly surface: Length,
-  pub readonly in_cut: Bool,          // Whether every cut is an entry, or only each entry point.
-  pub readonly broke_at: LineNumber,  // No later line is an entry, though it counts for all else.
+  pub readonly request: Request,
   pub readonly machine: Machine = Machine {},
   pub readonly highest: Length = 0,
   pub readonly latest_pause: LineNumber? = none,
@@ -45,7 +44,8 @@ pub type Tracker {
   // No entry starts in the wood unless that was asked for, or cuts without a feed.
   claim every slot in @recent {
     if slot is some(entry) {
-      (@in_cut or entry.machine.position.z >= @surface) and entry.machine.settings.can_move()
+      (@request.in_cut or entry.machine.position.z >= @request.surface)
+        and entry.machine.settings.can_move()
     }
   }
 
@@ -55,18 +55,16 @@ pub type Tracker {
     if slot is some(entry) { entry.machine.position.z <= @highest }
   }
 
-pub fn Tracker.new(surface: Length, in_cut: Bool, broke_at: LineNumber) -> Tracker {
-  Tracker { surface, in_cut, broke_at }
-}
+pub fn Tracker.new(request: Request) -> Tracker { Tracker { request } }
 
 pub fn Tracker.run(edit self, block: Block, line: Line) fails Mistake {
   // Up to the break, a line that takes the tool into the wood becomes the latest entry. With
   // `in_cut`, so does each later move that ends there. No other line does.
   claim if succeeds {
-    if line.number <= @broke_at
-        and @machine.position.z < @surface
-        and (old @machine.position.z >= @surface
-          or (@in_cut and holds_move(block) and (old self).entry(0) is not none)) {
+    if line.number <= @request.broke_at
+        and @machine.position.z < @request.surface
+        and (old @machine.position.z >= @request.surface
+          or (@request.in_cut and holds_move(block) and (old self).entry(0) is not none)) {
       @entry(0) == Entry {
         line,
         machine: Machine { position: old @machine.position, settings: @machine.settings },
@@ -77,15 +75,16 @@ pub fn Tracker.run(edit self, block: Block, line: Line) fails Mistake {
     }
   }
 
-  claim @surface == old @surface and @in_cut == old @in_cut and @broke_at == old @broke_at
+  claim @request == old @request
   claim if succeeds { @highest == max(old @highest, @machine.position.z) }
 
   start = @machine.position
   @machine.run(block)
   @highest = max(@highest, @machine.position.z)
   if block.stop is some(:pause) { @latest_pause = line.number }
-  is_entry = @machine.position.z < @surface and (start.z >= @surface or @goes_on_cutting(block))
-  if is_entry and line.number <= @broke_at {
+  surface = @request.surface
+  is_entry = @machine.position.z < surface and (start.z >= surface or @goes_on_cutting(block))
+  if is_entry and line.number <= @request.broke_at {
     @newest = (@newest + 1) % remembered
     @recent[@newest] = Entry {
       line,
@@ -101,7 +100,7 @@ pub fn Tracker.run(edit self, block: Block, line: Line) fails Mistake {
 
 // A job may start below the surface, but it isn't cutting until its first entry point.
 fn Tracker.goes_on_cutting(self, block: Block) -> Bool {
-  @in_cut and holds_move(block) and @recent[@newest] is not none
+  @request.in_cut and holds_move(block) and @recent[@newest] is not none
 }
 
 // Returns none if there haven't been that many entries.
@@ -111,7 +110,7 @@ pub fn Tracker.entry(self, back: Back) -> Entry? {
 
 // Whether the entry starts in the wood, with a spindle that isn't turning.
 pub fn Tracker.is_stalled(self, entry: Entry) -> Bool {
-  entry.machine.position.z < @surface and not entry.machine.settings.is_turning()
+  entry.machine.position.z < @request.surface and not entry.machine.settings.is_turning()
 }
 
 // Returns the latest pause that a restart from this entry would go back past, even on its own line.

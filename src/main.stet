@@ -8,9 +8,9 @@ import io
 import system
 import ./entries { Back, LineNumber, Tracker }
 import ./job_file { Watch, may_lead_to }
-import ./numbers { Feed, Gap, Length }
-import ./restart { Refusal, Restart }
-import ./rules { Request }
+import ./request { Request }
+import ./restart { Refusal }
+import ./rules
 import ./survey { BadJob, Survey, plain_survey }
 
 must only panic explicitly
@@ -104,43 +104,43 @@ Options is cli.Cli {
   surface as "--surface MM"
 }
 
-fn to_length(height: Height) -> Length { height.units }
+fn Options.request(self) -> Request {
+  // Every other claim begins from the request, so this ties each of its parts to an option.
+  claim result.reached == @line and result.broke_at == (@broke_at else @line)
+  claim (result.back, result.in_cut, result.may_pass_pause) == (@back, @in_cut, @past_pause)
+  claim result.surface == @surface.units and result.clearance == @clearance?.units
+  claim result.plunge_feed == @plunge?.units and result.approach == @approach?.units
 
-fn Options.broken_line(self) -> LineNumber { @broke_at else @line }
-
-fn Options.plunge_feed(self) -> Feed? { (try @plunge).units }
-
-fn Options.approach_gap(self) -> Gap? { (try @approach).units }
-
-spec fn Options.survey_of(self, contents: [u8]) -> Tracker fails BadJob {
-  require contents.size <= Size.max_items()
-
-  plain_survey(contents, @line, @surface.units, @in_cut, @broke_at else @line)
+  Request {
+    reached: @line,
+    broke_at: @broke_at else @line,
+    surface: @surface.units,
+    in_cut: @in_cut,
+    back: @back,
+    may_pass_pause: @past_pause,
+    clearance: if @clearance is some(height) { height.units } else { none },
+    plunge_feed: if @plunge is some(speed) { speed.units } else { none },
+    approach: if @approach is some(distance) { distance.units } else { none },
+  }
 }
 
-fn scan(job: io.File, options: Options) -> Tracker {
+fn scan(job: io.File, request: Request) -> Tracker {
   // If the file doesn't change meanwhile, this finds what a plain pass over its lines does.
   claim never uses files except [files.read]
   claim every contents: List<u8> {
     if io.holds(job.name, contents) {
-      (if succeeds { options.survey_of(contents) == result })
-        and (if fails BadJob(problem) { options.survey_of(contents) fails problem })
+      (if succeeds { plain_survey(contents, request) == result })
+        and (if fails BadJob(problem) { plain_survey(contents, request) fails problem })
     }
   }
 
-  claim if succeeds { result.in_cut == options.in_cut }
+  claim if succeeds { result.request == request }
 
-  var so_far =
-    Survey(options.line, to_length(options.surface), options.in_cut, options.broken_line())
+  var so_far = Survey(request)
   var buffer = List.filled(1 << 16, u8(0)), at = 0
   while not so_far.is_done() {
     invariant buffer.size > 0 and at == so_far.bytes_read
-    invariant so_far.is_for(
-      options.line,
-      options.surface.units,
-      options.in_cut,
-      options.broken_line(),
-    )
+    invariant so_far.request() == request
     invariant every contents: List<u8> {
       if io.holds(job.name, contents) { so_far.has_read(contents) }
     }
@@ -157,103 +157,82 @@ fn scan(job: io.File, options: Options) -> Tracker {
 // A restart is its opening, followed by the job's bytes from this offset on.
 data Program { opening: Text, rest_offset: Size }
 
-spec fn Options.request(self) -> Request {
-  Request {
-    line: @line,
-    broke_at: @broke_at else @line,
-    back: @back,
-    surface: @surface.units,
-    clearance: if @clearance is some(height) { height.units } else { none },
-    may_pass_pause: @past_pause,
-    plunge_feed: if @plunge is some(speed) { speed.units } else { none },
-    approach: if @approach is some(distance) { distance.units } else { none },
-    in_cut: @in_cut,
-  }
-}
-
-fn Options.plan(self, tracker: Tracker) -> Restart {
-  proved require not @list and tracker.in_cut == @in_cut
-
-  clearance = @clearance.map(height => to_length(height))
-  restart.plan(tracker, @back, clearance, @past_pause, @plunge_feed(), @approach_gap())
-}
-
-fn prepare(job: io.File, watch: Watch, options: Options) -> Program {
-  proved require not options.list
+fn prepare(job: io.File, watch: Watch, request: Request) -> Program {
+  proved require request.has_needed_feed()
 
   // If the file doesn't change meanwhile, the program keeps the rules for what it holds.
   claim never uses files except [files.read]
   claim every contents: List<u8> {
     if succeeds and io.holds(job.name, contents) {
-      options.request().is_met_by(contents, result.opening, result.rest_offset)
+      rules.is_met_by(request, contents, result.opening, result.rest_offset)
     }
   }
 
   // Without --past-pause, nothing is repeated from before a pause that the machine had reached,
   // wherever the bit broke.
   claim every contents: List<u8> {
-    if succeeds and io.holds(job.name, contents) and not options.past_pause {
-      rules.is_after_pauses(contents, result.rest_offset, options.line)
+    if succeeds and io.holds(job.name, contents) and not request.may_pass_pause {
+      rules.is_after_pauses(contents, result.rest_offset, request.reached)
     }
   }
 
   // It only refuses a job that has a problem, or a restart that isn't possible.
   claim every contents: List<u8> {
     if io.holds(job.name, contents) {
-      (if fails Refusal(_) { not options.request().is_possible(contents) })
-        and (if fails BadJob(problem) { options.survey_of(contents) fails problem })
+      (if fails Refusal(_) { not rules.is_possible(request, contents) })
+        and (if fails BadJob(problem) { plain_survey(contents, request) fails problem })
     }
   }
 
   // Every other refusal comes before a pause's, which names the latest.
   claim every contents: List<u8> {
     if io.holds(job.name, contents) and fails Refusal(:past_pause(pause)) {
-      options.request().is_only_barred_by(contents, pause)
+      rules.is_only_barred_by(request, contents, pause)
     }
   }
 
   // The spindle's comes just before that, and names the chosen line.
   claim every contents: List<u8> {
     if io.holds(job.name, contents) and fails Refusal(:not_turning(line)) {
-      options.request().is_stalled_at(contents, line)
+      rules.is_stalled_at(request, contents, line)
     }
   }
 
-  tracker = watch.fail_if_touched(() => scan(job, options))
+  tracker = watch.fail_if_touched(() => scan(job, request))
   prove every contents: List<u8> {
-    if io.holds(job.name, contents) and options.request().is_possible(contents) {
-      options.plan(tracker) returns _
+    if io.holds(job.name, contents) and rules.is_possible(request, contents) {
+      restart.plan(tracker) returns _
     }
   } by {
-    rules.can_plan(options.request(), contents, tracker)
-  }
-
-  prove every contents: List<u8> {
-    if io.holds(job.name, contents) and options.plan(tracker) fails :past_pause(pause) {
-      options.request().is_only_barred_by(contents, pause)
-    }
-  } by {
-    rules.can_plan(Request { ..options.request(), may_pass_pause: true }, contents, tracker)
+    rules.can_plan(request, contents, tracker)
   }
 
   prove every contents: List<u8> {
-    if io.holds(job.name, contents) and options.plan(tracker) fails :not_turning(line) {
-      options.request().is_stalled_at(contents, line)
+    if io.holds(job.name, contents) and restart.plan(tracker) fails :past_pause(pause) {
+      rules.is_only_barred_by(request, contents, pause)
     }
   } by {
-    rules.can_plan(options.request(), contents, tracker)
+    rules.can_plan(request, contents, tracker)
   }
 
-  planned = options.plan(tracker)
+  prove every contents: List<u8> {
+    if io.holds(job.name, contents) and restart.plan(tracker) fails :not_turning(line) {
+      rules.is_stalled_at(request, contents, line)
+    }
+  } by {
+    rules.can_plan(request, contents, tracker)
+  }
+
+  planned = restart.plan(tracker)
   opening = planned.opening()
   prove every contents: List<u8> {
     if io.holds(job.name, contents) {
-      options.request().is_met_by(contents, opening, planned.entry.line.offset)
-        and (options.past_pause
-          or rules.is_after_pauses(contents, planned.entry.line.offset, options.line))
+      rules.is_met_by(request, contents, opening, planned.entry.line.offset)
+        and (request.may_pass_pause
+          or rules.is_after_pauses(contents, planned.entry.line.offset, request.reached))
     }
   } by {
-    rules.is_met(options.request(), contents, tracker, planned.entry, opening)
+    rules.is_met(request, contents, tracker, planned.entry, opening)
   }
 
   Program { opening, rest_offset: planned.entry.line.offset }
@@ -262,8 +241,8 @@ fn prepare(job: io.File, watch: Watch, options: Options) -> Program {
 // The job is read twice, since the entry point can be any distance back. A preamble from one
 // version of it mustn't be joined to the rest of another, so nothing is written if the job changes
 // during the scan, and nothing is saved if it changes before the copy ends.
-fn write_restart(job: io.File, watch: Watch, options: Options, add: fn([u8]) fails io.Error) {
-  proved require not options.list
+fn write_restart(job: io.File, watch: Watch, request: Request, add: fn([u8]) fails io.Error) {
+  proved require request.has_needed_feed()
 
   // The copy reads the job from the program's offset, with no limit, and no failed read is ignored.
   claim before io.File.read_with(file, at, max_bytes, _) {
@@ -274,7 +253,7 @@ fn write_restart(job: io.File, watch: Watch, options: Options, add: fn([u8]) fai
 
   claim if succeeds { io.File.read_with returned _ }
 
-  program = prepare(job, watch, options)
+  program = prepare(job, watch, request)
   add(program.opening)
   watch.fail_if_touched(() => job.read_with(at: program.rest_offset, chunk => add(chunk)))
 }
@@ -306,21 +285,22 @@ fn run(options: Options) {
 
   check_outputs(options)
   watch = Watch(options.job.path(), job)
+  request = options.request()
   if options.list {
     watch.fail_if_touched(() => {
-      io.write_stdout(restart.list_choices(watch.fail_if_touched(() => scan(job, options))))
+      io.write_stdout(restart.list_choices(watch.fail_if_touched(() => scan(job, request))))
     })
   } else if options.out is some(out) and is_saved_whole(out.path()) {
     // A failure has to leave the earlier file, so the last look comes before the draft replaces it.
     // The sync can be slow, so that comes first.
     file_changes.save_by_writer(out.path(), (edit draft) => watch.fail_if_touched(() => {
-      write_restart(job, watch, options, bytes => draft.add(bytes))
+      write_restart(job, watch, request, bytes => draft.add(bytes))
       draft.sync()
     }))
   } else {
     // A pipe can hold up its opening and its last write for any length of time.
     watch.fail_if_touched(() => {
-      io.save_or_print(options.out?.path(), add => write_restart(job, watch, options, add))
+      io.save_or_print(options.out?.path(), add => write_restart(job, watch, request, add))
     })
   }
 }

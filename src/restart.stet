@@ -1,7 +1,7 @@
 // Decides where a surveyed job restarts, and at what height the tool travels there.
 import system
 import ./blocks { Block }
-import ./entries { Back, Entry, LineNumber, Tracker }
+import ./entries { Entry, LineNumber, Tracker }
 import ./lines { blocks_in, is_comment, is_one_line, joins_lines }
 import ./numbers { Feed, Gap, Length, format }
 import ./preamble
@@ -65,41 +65,47 @@ pub Refusal is Shown {
 
 // The job has already cleared its clamps at its highest, so that's the default clearance, and the
 // lowest that can be chosen.
-pub fn plan(
-  tracker: Tracker,
-  back: Back,
-  chosen_clearance: Length?,
-  may_pass_pause: Bool,
-  plunge_feed: Feed?,
-  approach: Gap?,
-) -> Restart fails Refusal {
-  proved require plunge_feed is not none or not tracker.in_cut
+pub fn plan(tracker: Tracker) -> Restart fails Refusal {
+  proved require tracker.request.has_needed_feed()
+
+  spec asked = tracker.request
+  spec height = asked.clearance else tracker.highest
   claim succeeds
     == (tracker.entry(0) is not none
-      and tracker.entry(back) is some(entry)
-      and (chosen_clearance else tracker.highest) > tracker.surface
-      and (chosen_clearance else tracker.highest) >= tracker.highest
+      and tracker.entry(asked.back) is some(entry)
+      and height > asked.surface
+      and height >= tracker.highest
       and not tracker.is_stalled(entry)
-      and (may_pass_pause or tracker.pause_since(entry) is none))
-  claim if succeeds { result.clearance == (chosen_clearance else tracker.highest) }
+      and (asked.may_pass_pause or tracker.pause_since(entry) is none))
+  claim if succeeds { result.clearance == height }
   claim if succeeds {
-    tracker.entry(back) == result.entry and result.surface == tracker.surface
+    tracker.entry(asked.back) == result.entry and result.surface == asked.surface
   }
 
   // The tool travels above the wood, and stops before it's in the wood unless that was asked for.
   claim if succeeds {
-    result.clearance > tracker.surface
-      and (tracker.in_cut or result.entry.machine.position.z >= tracker.surface)
+    result.clearance > asked.surface
+      and (asked.in_cut or result.entry.machine.position.z >= asked.surface)
   }
 
+  request = tracker.request
   if tracker.entry(back: 0) is none { fail :no_entry }
-  entry = tracker.entry(back) else fail :too_far_back
-  clearance = chosen_clearance else tracker.highest
-  if clearance <= tracker.surface { fail :no_clearance }
+  entry = tracker.entry(request.back) else fail :too_far_back
+  clearance = request.clearance else tracker.highest
+  if clearance <= request.surface { fail :no_clearance }
   if clearance < tracker.highest { fail :low_clearance(tracker.highest) }
   if tracker.is_stalled(entry) { fail :not_turning(entry.line.number) }
-  if not may_pass_pause and tracker.pause_since(entry) is some(line) { fail :past_pause(line) }
-  Restart { entry, clearance, surface: tracker.surface, plunge_feed, approach }
+  if not request.may_pass_pause and tracker.pause_since(entry) is some(line) {
+    fail :past_pause(line)
+  }
+
+  Restart {
+    entry,
+    clearance,
+    surface: request.surface,
+    plunge_feed: request.plunge_feed,
+    approach: request.approach,
+  }
 }
 
 // Returns a line for each entry that a restart could use, with the latest first.
@@ -111,7 +117,7 @@ pub fn list_choices(tracker: Tracker) -> Text fails Refusal {
     entry = tracker.entry(back) else break
     Entry { line, machine, longest_wait: _ } = entry
     var place = "X{format(machine.position.x)} Y{format(machine.position.y)}"
-    if tracker.in_cut { place.add(" Z{format(machine.position.z)}") }
+    if tracker.request.in_cut { place.add(" Z{format(machine.position.z)}") }
     choices.add("--back {back}: line {line.number}, at {place}, with T{machine.settings.bit}")
     if tracker.pause_since(entry) is some(pause) {
       choices.add(", before the pause at line {pause}")

@@ -1,54 +1,43 @@
 // The rules of a restart, in terms of the job's bytes and the machine alone. This is only for
 // claims, and uses nothing of how the command finds or remembers entries.
 import ./blocks { Block }
-import ./entries { Back, Entry, LineNumber, Tracker }
+import ./entries { Entry, Tracker }
 import ./lines { block_at, start_of }
 import ./machine { Machine }
 import ./mistakes { Mistake }
-import ./numbers { Amount, Feed, Gap, Length }
+import ./numbers { Amount, Length }
+import ./request { Request }
 import ./safety { Goal }
 import ./survey { first_lines, plain_survey }
 
 part proofs/rules
 
-pub spec data Request {
-  line: LineNumber,  // The machine had reached this line.
-  broke_at: LineNumber,
-  back: Back,
-  surface: Length,
-  clearance: Length?,
-  may_pass_pause: Bool,
-  plunge_feed: Feed?,
-  approach: Gap?,
-  in_cut: Bool,
-}
-
 // Whether it's right to restart with `opening`, followed by the job's bytes from `rest_offset`.
-pub spec fn Request.is_met_by(self, job: [u8], opening: [u8], rest_offset: Int) -> Bool {
-  line = @chosen_line(job) else return false
+pub spec fn is_met_by(request: Request, job: [u8], opening: [u8], rest_offset: Int) -> Bool {
+  line = chosen_line(request, job) else return false
   target = entry_machine(job, line) catch _ { return false }
-  highest = highest_by(job, @line) catch _ { return false }
-  clearance = @clearance else highest
+  highest = highest_by(job, request.reached) catch _ { return false }
+  clearance = request.clearance else highest
   longest_wait = longest_wait_by(job, line - 1)
   goal = Goal {
     target,
     clearance,
-    surface: @surface,
+    surface: request.surface,
     longest_wait,
-    plunge_feed: @plunge_feed,
-    approach: @approach,
+    plunge_feed: request.plunge_feed,
+    approach: request.approach,
   }
 
   // The job goes on from the first byte of the entry that was asked for.
   rest_offset == start_of(job, line)
     // It only goes back past a pause if that's allowed.
-    and @may_go_back_to(job, line)
+    and may_go_back_to(request, job, line)
     // The opening gets there safely. It travels above the wood, and no lower than the job has been.
-    and clearance > @surface
-    and is_never_above(job, @line, clearance)
+    and clearance > request.surface
+    and is_never_above(job, request.reached, clearance)
     and goal.is_met_by(opening)
     // It goes no lower than its target, which is only in the wood with --in-cut.
-    and (@in_cut or target.position.z >= @surface)
+    and (request.in_cut or target.position.z >= request.surface)
     // That line then leaves all that lingers as it first did, so each later one does too.
     and after_line(target, job, line) returns resumed
     and after_lines(job, line) returns original
@@ -57,25 +46,30 @@ pub spec fn Request.is_met_by(self, job: [u8], opening: [u8], rest_offset: Int) 
 
 // Whether the job has the entry that was asked for, neither a pause nor the spindle bars it, and
 // the clearance is high enough.
-pub spec fn Request.is_possible(self, job: [u8]) -> Bool {
-  line = @chosen_line(job) else return false
-  @may_go_back_to(job, line) and not starts_stalled(job, line, @surface) and @has_clearance(job)
+pub spec fn is_possible(request: Request, job: [u8]) -> Bool {
+  line = chosen_line(request, job) else return false
+  may_go_back_to(request, job, line)
+    and not starts_stalled(job, line, request.surface)
+    and has_clearance(request, job)
 }
 
 // Whether the clearance is above the wood, and no lower than the default.
-spec fn Request.has_clearance(self, job: [u8]) -> Bool {
-  highest = highest_by(job, @line) catch _ { return false }
-  clearance = @clearance else highest
-  clearance > @surface and clearance >= highest
+spec fn has_clearance(request: Request, job: [u8]) -> Bool {
+  highest = highest_by(job, request.reached) catch _ { return false }
+  clearance = request.clearance else highest
+  clearance > request.surface and clearance >= highest
 }
 
-spec fn Request.chosen_line(self, job: [u8]) -> Int? {
-  entry_lines(job, min(@broke_at, @line), @surface, @in_cut).get(@back)
+spec fn chosen_line(request: Request, job: [u8]) -> Int? {
+  entry_lines(job, min(request.broke_at, request.reached), request.surface, request.in_cut)
+    .get(request.back)
 }
 
 // Whether this is the chosen line, its spindle bars it, and nothing else does but perhaps a pause.
-pub spec fn Request.is_stalled_at(self, job: [u8], line: Int) -> Bool {
-  @chosen_line(job) == line and starts_stalled(job, line, @surface) and @has_clearance(job)
+pub spec fn is_stalled_at(request: Request, job: [u8], line: Int) -> Bool {
+  chosen_line(request, job) == line
+    and starts_stalled(job, line, request.surface)
+    and has_clearance(request, job)
 }
 
 // Whether the line's move starts in the wood, with the spindle stopped or at S0.
@@ -85,8 +79,8 @@ spec fn starts_stalled(job: [u8], line: Int, surface: Length) -> Bool {
     and (machine.settings.spindle == :stopped or machine.settings.rpm == 0)
 }
 
-spec fn Request.may_go_back_to(self, job: [u8], entry_line: Int) -> Bool {
-  @may_pass_pause or every line in entry_line..=@line { not pauses(job, line) }
+spec fn may_go_back_to(request: Request, job: [u8], entry_line: Int) -> Bool {
+  request.may_pass_pause or every line in entry_line..=request.reached { not pauses(job, line) }
 }
 
 // Whether the job's bytes from this offset on all come after each pause that the machine reached.
@@ -97,8 +91,9 @@ pub spec fn is_after_pauses(job: [u8], offset: Int, reached: Int) -> Bool {
 }
 
 // Whether this is the latest pause, and allowing it would make the restart possible.
-pub spec fn Request.is_only_barred_by(self, job: [u8], pause: Int) -> Bool {
-  latest_pause_by(job, @line) == pause and Request { ..self, may_pass_pause: true }.is_possible(job)
+pub spec fn is_only_barred_by(request: Request, job: [u8], pause: Int) -> Bool {
+  latest_pause_by(job, request.reached) == pause
+    and is_possible(Request { ..request, may_pass_pause: true }, job)
 }
 
 spec fn after_line(before: Machine, job: [u8], line: Int) -> Machine fails Mistake {

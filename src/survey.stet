@@ -1,9 +1,9 @@
-// Scans a job from its start through the requested line, a chunk at a time.
+// Scans a job from its start through the line that the machine had reached, a chunk at a time.
 import ./blocks { Block }
-import ./entries { Line, LineNumber, Tracker }
+import ./entries { Line, Tracker }
 import ./lines { block_at, next_start, start_of }
 import ./mistakes { Mistake }
-import ./numbers { Length }
+import ./request { Request }
 import ./scanner { Scanner, between_words, line_end, reads_in_pieces, reads_last_byte }
 
 part proofs/survey
@@ -20,43 +20,29 @@ BadJob is Shown {
   }
 }
 
-// What a survey has to find: it runs each line through the requested one, once and in order, and
+// What a survey has to find: it runs each line that the machine had reached, once and in order, and
 // stops at the first problem.
-pub spec fn plain_survey(
-  job: [u8],
-  requested: LineNumber,
-  surface: Length,
-  in_cut: Bool,
-  broke_at: LineNumber,
-) -> Tracker fails BadJob {
+pub spec fn plain_survey(job: [u8], request: Request) -> Tracker fails BadJob {
   require job.size <= Size.max_items()
 
-  first_lines(job, requested, requested, surface, in_cut, broke_at)
+  first_lines(job, request.reached, request)
 }
 
-pub spec fn first_lines(
-  job: [u8],
-  count: Int,
-  requested: LineNumber,
-  surface: Length,
-  in_cut: Bool,
-  broke_at: LineNumber,
-) -> Tracker fails BadJob {
-  require job.size <= Size.max_items() and 0 <= count <= requested
+pub spec fn first_lines(job: [u8], count: Int, request: Request) -> Tracker fails BadJob {
+  require job.size <= Size.max_items() and 0 <= count <= request.reached
   decreases count
 
-  if count == 0 { return Tracker(surface, in_cut, broke_at) }
-  var tracker = first_lines(job, count - 1, requested, surface, in_cut, broke_at)
+  if count == 0 { return Tracker(request) }
+  var tracker = first_lines(job, count - 1, request)
   offset = start_of(job, count)
   if offset == job.size { fail :ends_early(count - 1) }
   block = block_at(job, offset) catch mistake { fail :mistake(count, mistake) }
   tracker.run(block, Line { number: count, offset }) catch mistake { fail :mistake(count, mistake) }
-  if block.stop is some(:end) and count < requested { fail :ends_early(count) }
+  if block.stop is some(:end) and count < request.reached { fail :ends_early(count) }
   tracker
 }
 
 pub type Survey {
-  requested: LineNumber,
   tracker: Tracker,
   scanner: Scanner = Scanner(),
   line: Line = Line { number: 1, offset: 0 },  // This is the one that's being read.
@@ -66,15 +52,10 @@ pub type Survey {
 pub spec fn Survey.expected(self, job: [u8]) -> Tracker fails BadJob {
   require job.size <= Size.max_items()
 
-  plain_survey(job, @requested, @tracker.surface, @tracker.in_cut, @tracker.broke_at)
+  plain_survey(job, @request())
 }
 
-pub spec fn Survey.is_for(self, requested: Int, surface: Int, in_cut: Bool, broke_at: Int) -> Bool {
-  @requested == requested
-    and @tracker.surface == surface
-    and @tracker.in_cut == in_cut
-    and @tracker.broke_at == broke_at
-}
+pub spec fn Survey.request(self) -> Request { @tracker.request }
 
 // The survey has been given the job's first bytes, in chunks of any sizes.
 pub spec fn Survey.has_read(self, job: [u8]) -> Bool {
@@ -83,25 +64,20 @@ pub spec fn Survey.has_read(self, job: [u8]) -> Bool {
   @bytes_read <= job.size and @is_at(job, @bytes_read)
 }
 
-pub fn Survey.new(
-  requested: LineNumber,
-  surface: Length,
-  in_cut: Bool,
-  broke_at: LineNumber,
-) -> Survey {
+pub fn Survey.new(request: Request) -> Survey {
   claim every job: List<u8> { result.has_read(job) }
 
-  Survey { requested, tracker: Tracker(surface, in_cut, broke_at) }
+  Survey { tracker: Tracker(request) }
 }
 
 // Once this is true, the survey needs no more of the job.
-pub fn Survey.is_done(self) -> Bool { @line.number > @requested }
+pub fn Survey.is_done(self) -> Bool { @line.number > @tracker.request.reached }
 
 pub fn Survey.read(edit self, chunk: [u8]) fails BadJob {
   // A job of any size is scanned in the survey's own few kilobytes.
   claim never allocates
 
-  claim @is_for(old @requested, old @tracker.surface, old @tracker.in_cut, old @tracker.broke_at)
+  claim @request() == (old self).request()
   claim if succeeds { @bytes_read == old @bytes_read + chunk.size }
 
   // Given the job's next bytes, it keeps up with the plain survey, or fails as that does.
@@ -152,7 +128,7 @@ pub fn Survey.finish(edit self) -> Tracker fails BadJob {
   }
 
   prove every job: List<u8> {
-    if @line.number < @requested { @stops_with_line(job, @line.number + 1) }
+    if @line.number < @request().reached { @stops_with_line(job, @line.number + 1) }
   }
 
   if not @is_done() and @bytes_read > @line.offset {
@@ -165,7 +141,7 @@ pub fn Survey.finish(edit self) -> Tracker fails BadJob {
 }
 
 fn Survey.run_line(edit self, next_offset: Size) fails BadJob {
-  claim @is_for(old @requested, old @tracker.surface, old @tracker.in_cut, old @tracker.broke_at)
+  claim @request() == (old self).request()
   claim every job: List<u8> {
     if (old self).has_whole_line(job, next_offset) {
       (if succeeds { @is_at(job, next_offset) })
@@ -182,7 +158,7 @@ fn Survey.run_line(edit self, next_offset: Size) fails BadJob {
   @tracker.run(@scanner.block, @line) catch mistake { fail :mistake(@line.number, mistake) }
 
   // The machine never ran what comes after M2, so it can't have reached a line there.
-  if @scanner.block.stop is some(:end) and @line.number < @requested {
+  if @scanner.block.stop is some(:end) and @line.number < @tracker.request.reached {
     fail :ends_early(@line.number)
   }
 

@@ -1,5 +1,6 @@
+import ./entries { LineNumber }
 import ./machine { Point }
-import ./numbers { one }
+import ./numbers { Length, one }
 
 fn survey(
   job: [u8],
@@ -8,7 +9,7 @@ fn survey(
   chunk_size: Int = 4096,
   in_cut: Bool = false,
 ) -> Tracker {
-  var so_far = Survey(line, surface, in_cut, broke_at: line)
+  var so_far = Survey(Request { reached: line, broke_at: line, surface, in_cut })
   for chunk in job.chunks(chunk_size) { so_far.read(chunk) }
   so_far.finish()
 }
@@ -100,7 +101,7 @@ test "the line has to be one that the machine could have reached" {
   expect entry_line("Z-1\nM0\nM2\nX1\n", 3) == 1
 }
 
-test "a mistake stops the scan at its line, and nothing past the requested line is read" {
+test "a mistake stops the scan at its line, and nothing past LINE is read" {
   expect survey("Z-1\nG81\nX1\n", 3) fails :mistake(2, :unknown_code)
   expect survey("Z-1\nG1 X1\n", 2) fails :mistake(2, :no_feed)
   expect survey("Z-1\n(oops", 2) fails :mistake(2, :open_comment)

@@ -12,8 +12,11 @@ pub fn resumes_exactly(before: Tracker, block: Block, line: Line) -> Bool {
   var tracker = before
   tracker.run(block, line)
   if tracker.machine != original { return false }
-  if original.position.z >= before.surface or line.number > before.broke_at { return true }
-  if before.machine.position.z < before.surface and not before.goes_on_cutting(block) {
+  if original.position.z >= before.request.surface or line.number > before.request.broke_at {
+    return true
+  }
+
+  if before.machine.position.z < before.request.surface and not before.goes_on_cutting(block) {
     return true
   }
 

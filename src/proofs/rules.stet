@@ -11,7 +11,8 @@ spec fn is_entry_at(slot: Entry?, job: [u8], line: Int) -> Bool {
 }
 
 spec fn has_tracked(tracker: Tracker, job: [u8], count: Int) -> Bool {
-  found = entry_lines(job, min(tracker.broke_at, count), tracker.surface, tracker.in_cut)
+  request = tracker.request
+  found = entry_lines(job, min(request.broke_at, count), request.surface, request.in_cut)
   after_lines(job, count) returns machine
     and tracker.machine == machine
     and highest_by(job, count) returns highest
@@ -28,15 +29,10 @@ spec fn has_tracked(tracker: Tracker, job: [u8], count: Int) -> Bool {
 }
 
 proof fn tracks_lines(job: [u8], count: Int, request: Request) {
-  require job.size <= Size.max_items() and 0 <= count <= request.line
+  require job.size <= Size.max_items() and 0 <= count <= request.reached
   decreases count
-  claim if first_lines(
-    job, count, request.line, request.surface, request.in_cut, request.broke_at,
-  ) returns tracker {
-    tracker.surface == request.surface
-      and tracker.in_cut == request.in_cut
-      and tracker.broke_at == request.broke_at
-      and has_tracked(tracker, job, count)
+  claim if first_lines(job, count, request) returns tracker {
+    tracker.request == request and has_tracked(tracker, job, count)
   }
 
   if count > 0 { tracks_lines(job, count - 1, request) }
@@ -57,30 +53,28 @@ proof fn starts_in_order(job: [u8], last: Int) {
 // Any safe opening for the tracker's entry meets the request.
 pub proof fn is_met(request: Request, job: [u8], tracker: Tracker, entry: Entry, opening: [u8]) {
   require job.size <= Size.max_items()
-  require plain_survey(
-    job, request.line, request.surface, request.in_cut, request.broke_at,
-  ) returns found and found == tracker
+  require plain_survey(job, request) returns found and found == tracker
 
   spec clearance = request.clearance else tracker.highest
   spec goal = Goal {
     target: entry.machine,
     clearance,
-    surface: tracker.surface,
+    surface: request.surface,
     longest_wait: entry.longest_wait,
     plunge_feed: request.plunge_feed,
     approach: request.approach,
   }
 
   require tracker.entry(request.back) == entry
-  require clearance > tracker.surface and clearance >= tracker.highest
+  require clearance > request.surface and clearance >= tracker.highest
   require request.may_pass_pause or tracker.pause_since(entry) is none
   require goal.is_met_by(opening)
 
-  claim request.is_met_by(job, opening, entry.line.offset)
-  claim request.may_pass_pause or is_after_pauses(job, entry.line.offset, request.line)
+  claim is_met_by(request, job, opening, entry.line.offset)
+  claim request.may_pass_pause or is_after_pauses(job, entry.line.offset, request.reached)
 
-  tracks_lines(job, request.line, request)
-  prove request.chosen_line(job) == entry.line.number
+  tracks_lines(job, request.reached, request)
+  prove chosen_line(request, job) == entry.line.number
   runs_again(job, entry.line.number, request.surface, request.in_cut)
   starts_in_order(job, entry.line.number)
 }
@@ -88,22 +82,25 @@ pub proof fn is_met(request: Request, job: [u8], tracker: Tracker, entry: Entry,
 // The tracker shows whether a request is possible, and what bars it if it isn't.
 pub proof fn can_plan(request: Request, job: [u8], tracker: Tracker) {
   require job.size <= Size.max_items()
-  require plain_survey(
-    job, request.line, request.surface, request.in_cut, request.broke_at,
-  ) returns found and found == tracker
+  require plain_survey(job, request) returns found and found == tracker
 
   spec clearance = request.clearance else tracker.highest
-  spec has_clearance = clearance > tracker.surface and clearance >= tracker.highest
-  claim request.is_possible(job)
+  spec has_clearance = clearance > request.surface and clearance >= tracker.highest
+  claim is_possible(request, job)
     == (tracker.entry(0) is not none
       and tracker.entry(request.back) is some(entry)
       and has_clearance
       and not tracker.is_stalled(entry)
       and (request.may_pass_pause or tracker.pause_since(entry) is none))
-  claim (tracker.latest_pause else 0) == latest_pause_by(job, request.line)
-  claim if tracker.entry(request.back) is some(entry) and tracker.is_stalled(entry) {
-    request.is_stalled_at(job, entry.line.number) == has_clearance
+  claim (tracker.latest_pause else 0) == latest_pause_by(job, request.reached)
+  claim if tracker.entry(request.back) is some(entry)
+      and tracker.pause_since(entry) is some(pause) {
+    is_only_barred_by(request, job, pause) == (has_clearance and not tracker.is_stalled(entry))
   }
 
-  tracks_lines(job, request.line, request)
+  claim if tracker.entry(request.back) is some(entry) and tracker.is_stalled(entry) {
+    is_stalled_at(request, job, entry.line.number) == has_clearance
+  }
+
+  tracks_lines(job, request.reached, request)
 }

@@ -14,16 +14,9 @@ spec fn Survey.is_at(self, job: [u8], position: Int) -> Bool {
 spec fn Survey.has_run_lines(self, job: [u8]) -> Bool {
   require job.size <= Size.max_items()
 
-  @line.number <= @requested + 1
+  @line.number <= @request().reached + 1
     and @line.offset == start_of(job, @line.number)
-    and first_lines(
-      job,
-      @line.number - 1,
-      @requested,
-      @tracker.surface,
-      @tracker.in_cut,
-      @tracker.broke_at,
-    ) returns tracker
+    and first_lines(job, @line.number - 1, @request()) returns tracker
     and tracker == @tracker
 }
 
@@ -41,21 +34,17 @@ spec fn Survey.has_whole_line(self, job: [u8], next_offset: Int) -> Bool {
 
 // A problem in this line is the whole survey's.
 spec fn Survey.stops_with_line(self, job: [u8], number: Int) -> Bool {
-  require job.size <= Size.max_items() and 0 <= number <= @requested
+  require job.size <= Size.max_items() and 0 <= number <= @request().reached
 
-  if first_lines(
-    job, number, @requested, @tracker.surface, @tracker.in_cut, @tracker.broke_at,
-  ) fails problem {
-    @expected(job) fails problem
-  }
+  if first_lines(job, number, @request()) fails problem { @expected(job) fails problem }
 }
 
 proof fn stops(survey: Survey, job: [u8], number: Int) {
-  require job.size <= Size.max_items() and 0 <= number <= survey.requested
-  decreases survey.requested - number
+  require job.size <= Size.max_items() and 0 <= number <= survey.request().reached
+  decreases survey.request().reached - number
   claim survey.stops_with_line(job, number)
 
-  if number < survey.requested { stops(survey, job, number + 1) }
+  if number < survey.request().reached { stops(survey, job, number + 1) }
 }
 
 // What it means for the job that the scanner reads on from `at` in this chunk.
