@@ -227,15 +227,17 @@ fn prepare(job: io.File, watch: Watch, request: Request) -> Program {
   opening = planned.opening()
   prove every contents: List<u8> {
     if io.holds(job.name, contents) {
-      rules.is_met_by(request, contents, opening, planned.entry.line.offset)
+      rules.is_met_by(request, contents, opening, planned.line.offset)
         and (request.may_pass_pause
-          or rules.is_after_pauses(contents, planned.entry.line.offset, request.reached))
+          or rules.is_after_pauses(contents, planned.line.offset, request.reached))
     }
   } by {
-    rules.is_met(request, contents, tracker, planned.entry, opening)
+    if tracker.entry(request.back) is some(entry) {
+      rules.is_met(request, contents, tracker, entry, opening)
+    }
   }
 
-  Program { opening, rest_offset: planned.entry.line.offset }
+  Program { opening, rest_offset: planned.line.offset }
 }
 
 // The job is read twice, since the entry point can be any distance back. A preamble from one

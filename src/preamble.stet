@@ -3,10 +3,11 @@
 // Every move is a G53 in millimetres, so it doesn't depend on the offsets or modes that the stopped
 // job left behind. The job's own are restored last.
 import ./blocks { Block, Fixture, Motion, fixture_count }
+import ./goal { Goal }
 import ./lines { blocks_in, is_comment, is_one_line, joins_lines, skips_spaces }
 import ./machine { Machine, Settings }
 import ./numbers { Amount, Feed, Length, one }
-import ./safety { Goal, Progress }
+import ./safety { Progress, allows, is_reached, needed_wait }
 
 part proofs/preamble
 

@@ -1,38 +1,23 @@
 // Decides where a surveyed job restarts, and at what height the tool travels there.
 import system
 import ./blocks { Block }
-import ./entries { Entry, LineNumber, Tracker }
+import ./entries { Entry, Line, LineNumber, Tracker }
+import ./goal { Goal }
 import ./lines { blocks_in, is_comment, is_one_line, joins_lines }
-import ./numbers { Feed, Gap, Length, format }
+import ./numbers { Length, format }
 import ./preamble
-import ./safety { Goal }
+import ./safety { is_safe_way_to }
 
-pub type Restart {
-  pub readonly entry: Entry,
-  pub readonly clearance: Length,
-  pub readonly surface: Length,
-  pub readonly plunge_feed: Feed?,
-  pub readonly approach: Gap?,
-}
+// The preamble takes the machine to the goal, and the job then goes on from this line.
+pub type Restart { pub readonly line: Line, pub readonly goal: Goal }
   // The tool travels above the wood, and down to an entry that has a feed if it cuts.
-  claim @clearance > @surface and @clearance >= @entry.machine.position.z
-  claim @entry.machine.settings.can_move()
+  claim @goal.clearance > @goal.surface and @goal.clearance >= @goal.target.position.z
+  claim @goal.target.settings.can_move()
 
   // It only comes down into the wood at a plunge feed, with the spindle turning.
-  claim if @entry.machine.position.z < @surface {
-    @plunge_feed is not none and @entry.machine.settings.is_turning()
+  claim if @goal.target.position.z < @goal.surface {
+    @goal.plunge_feed is not none and @goal.target.settings.is_turning()
   }
-
-pub fn Restart.goal(self) -> Goal {
-  Goal {
-    target: @entry.machine,
-    clearance: @clearance,
-    surface: @surface,
-    longest_wait: @entry.longest_wait,
-    plunge_feed: @plunge_feed,
-    approach: @approach,
-  }
-}
 
 pub type Refusal =
   | no_entry
@@ -77,15 +62,16 @@ pub fn plan(tracker: Tracker) -> Restart fails Refusal {
       and height >= tracker.highest
       and not tracker.is_stalled(entry)
       and (asked.may_pass_pause or tracker.pause_since(entry) is none))
-  claim if succeeds { result.clearance == height }
   claim if succeeds {
-    tracker.entry(asked.back) == result.entry and result.surface == asked.surface
+    result.goal.clearance == height and result.goal.surface == asked.surface
   }
 
-  // The tool travels above the wood, and stops before it's in the wood unless that was asked for.
   claim if succeeds {
-    result.clearance > asked.surface
-      and (asked.in_cut or result.entry.machine.position.z >= asked.surface)
+    tracker.entry(asked.back) == Entry {
+      line: result.line,
+      machine: result.goal.target,
+      longest_wait: result.goal.longest_wait,
+    }
   }
 
   request = tracker.request
@@ -99,13 +85,16 @@ pub fn plan(tracker: Tracker) -> Restart fails Refusal {
     fail :past_pause(line)
   }
 
-  Restart {
-    entry,
+  goal = Goal {
+    target: entry.machine,
     clearance,
     surface: request.surface,
+    longest_wait: entry.longest_wait,
     plunge_feed: request.plunge_feed,
     approach: request.approach,
   }
+
+  Restart { line: entry.line, goal }
 }
 
 // Returns a line for each entry that a restart could use, with the latest first.
@@ -132,17 +121,17 @@ pub fn list_choices(tracker: Tracker) -> Text fails Refusal {
 // Returns all that goes before the rest of the job.
 pub fn Restart.opening(self) -> Text {
   // This very text takes any stopped machine safely to the entry.
-  claim @goal().is_met_by(result)
+  claim is_safe_way_to(@goal, result)
 
-  line = @entry.line.number
+  line = @line.number
   heading = comment_line("Restart from line {line}")
-  steps = preamble.text(@goal())
+  steps = preamble.text(@goal)
   handover = comment_line("The job goes on from its line {line}")
   proof {
     // The text is a comment, then the steps, and then another comment.
     joins_lines(heading, steps)
     joins_lines(heading.bytes + steps.bytes, handover)
-    preamble.is_safe_between_comments(@goal())
+    preamble.is_safe_between_comments(@goal)
   }
 
   "{heading}{steps}{handover}"

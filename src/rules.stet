@@ -2,12 +2,13 @@
 // claims, and uses nothing of how the command finds or remembers entries.
 import ./blocks { Block }
 import ./entries { Entry, Tracker }
+import ./goal { Goal }
 import ./lines { block_at, start_of }
 import ./machine { Machine }
 import ./mistakes { Mistake }
 import ./numbers { Amount, Length }
 import ./request { Request }
-import ./safety { Goal }
+import ./safety { is_safe_way_to }
 import ./survey { first_lines, plain_survey }
 
 part proofs/rules
@@ -35,7 +36,7 @@ pub spec fn is_met_by(request: Request, job: [u8], opening: [u8], rest_offset: I
     // The opening gets there safely. It travels above the wood, and no lower than the job has been.
     and clearance > request.surface
     and is_never_above(job, request.reached, clearance)
-    and goal.is_met_by(opening)
+    and is_safe_way_to(goal, opening)
     // It goes no lower than its target, which is only in the wood with --in-cut.
     and (request.in_cut or target.position.z >= request.surface)
     // That line then leaves all that lingers as it first did, so each later one does too.

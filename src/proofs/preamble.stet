@@ -34,7 +34,7 @@ spec fn is_ready_for(done: Int, progress: Progress, goal: Goal) -> Bool {
         and settings.spindle == wanted.spindle
         and settings.extractor_on == wanted.extractor_on
     })
-    and (if done >= 4 { progress.waited >= goal.wait() })
+    and (if done >= 4 { progress.waited >= needed_wait(goal) })
     and (if done >= 5 {
       position.x == target.position.x and position.y == target.position.y
     })
@@ -55,7 +55,7 @@ proof fn step_is_safe(goal: Goal, all: [Step], done: Int, progress: Progress) {
   require 0 <= done < all.size and is_ready_for(done, progress, goal)
   claim all.size == first_offset(goal) + 8
   claim progress.after(all[done].block) returns next
-    and goal.allows(progress, all[done].block, next)
+    and allows(goal, progress, all[done].block, next)
     and is_ready_for(done + 1, next, goal)
 }
 
@@ -65,7 +65,7 @@ proof fn rest_is_safe(goal: Goal, all: [Step], done: Int, progress: Progress) {
   require all == steps(goal)
   require 0 <= done <= all.size and is_ready_for(done, progress, goal)
   decreases all.size - done
-  claim goal.is_reached(progress, blocks_of(all)[done..])
+  claim is_reached(goal, progress, blocks_of(all)[done..])
 
   if done < all.size {
     step_is_safe(goal, all, done, progress)
@@ -76,7 +76,7 @@ proof fn rest_is_safe(goal: Goal, all: [Step], done: Int, progress: Progress) {
 // Whatever state the machine was stopped in, the steps take it safely to the target.
 pub proof fn is_safe_and_exact(stopped: Machine, goal: Goal) {
   require is_reachable(goal)
-  claim goal.is_reached(Progress { machine: stopped }, blocks_of(steps(goal)))
+  claim is_reached(goal, Progress { machine: stopped }, blocks_of(steps(goal)))
 
   rest_is_safe(goal, steps(goal), 0, Progress { machine: stopped })
 }
@@ -89,7 +89,7 @@ pub proof fn is_safe_between_comments(goal: Goal) {
 
   spec all = blocks_of(steps(goal))
   claim every stopped: Machine {
-    goal.is_reached(Progress { machine: stopped }, [Block {}] + all + [Block {}])
+    is_reached(goal, Progress { machine: stopped }, [Block {}] + all + [Block {}])
   } by {
     is_safe_and_exact(stopped, goal)
     ends_with_comment(goal, Progress { machine: stopped }, all)
@@ -98,13 +98,13 @@ pub proof fn is_safe_between_comments(goal: Goal) {
 }
 
 proof fn comment_does_nothing(goal: Goal, progress: Progress) {
-  claim progress.after(Block {}) == progress and goal.allows(progress, Block {}, progress)
+  claim progress.after(Block {}) == progress and allows(goal, progress, Block {}, progress)
 }
 
 proof fn ends_with_comment(goal: Goal, progress: Progress, all: [Block]) {
-  require goal.is_reached(progress, all)
+  require is_reached(goal, progress, all)
   decreases all.size
-  claim goal.is_reached(progress, all + [Block {}])
+  claim is_reached(goal, progress, all + [Block {}])
 
   if all.size > 0 { ends_with_comment(goal, progress.after(all[0]), all[1..]) }
 }

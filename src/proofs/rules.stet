@@ -68,7 +68,7 @@ pub proof fn is_met(request: Request, job: [u8], tracker: Tracker, entry: Entry,
   require tracker.entry(request.back) == entry
   require clearance > request.surface and clearance >= tracker.highest
   require request.may_pass_pause or tracker.pause_since(entry) is none
-  require goal.is_met_by(opening)
+  require is_safe_way_to(goal, opening)
 
   claim is_met_by(request, job, opening, entry.line.offset)
   claim request.may_pass_pause or is_after_pauses(job, entry.line.offset, request.reached)
