@@ -5,13 +5,12 @@ import cli
 import file_changes { Writer }
 import file_details
 import io
-import system
-import ./entries { Back, LineNumber, Tracker }
+import ./entries { Back, LineNumber }
 import ./job_file { Watch, may_lead_to }
+import ./program
 import ./request { Request }
 import ./restart { Refusal }
-import ./rules
-import ./survey { BadJob, Survey, plain_survey }
+import ./survey { BadJob }
 
 must only panic explicitly
 
@@ -124,142 +123,6 @@ fn Options.request(self) -> Request {
   }
 }
 
-fn scan(job: io.File, request: Request) -> Tracker {
-  // If the file doesn't change meanwhile, this finds what a plain pass over its lines does.
-  claim never uses files except [files.read]
-  claim every contents: List<u8> {
-    if io.holds(job.name, contents) {
-      (if succeeds { plain_survey(contents, request) == result })
-        and (if fails BadJob(problem) { plain_survey(contents, request) fails problem })
-    }
-  }
-
-  claim if succeeds { result.request == request }
-
-  var so_far = Survey(request)
-  var buffer = List.filled(1 << 16, u8(0)), at = 0
-  while not so_far.is_done() {
-    invariant buffer.size > 0 and at == so_far.bytes_read
-    invariant so_far.request() == request
-    invariant every contents: List<u8> {
-      if io.holds(job.name, contents) { so_far.has_read(contents) }
-    }
-
-    size = job.read_at(at, edit buffer)
-    if size == 0 { break }
-    so_far.read(buffer[..size])
-    at += size
-  }
-
-  so_far.finish()
-}
-
-// A restart is its opening, followed by the job's bytes from this offset on.
-data Program { opening: Text, rest_offset: Size }
-
-fn prepare(job: io.File, watch: Watch, request: Request) -> Program {
-  proved require request.has_needed_feed()
-
-  // If the file doesn't change meanwhile, the program keeps the rules for what it holds.
-  claim never uses files except [files.read]
-  claim every contents: List<u8> {
-    if succeeds and io.holds(job.name, contents) {
-      rules.is_met_by(request, contents, result.opening, result.rest_offset)
-    }
-  }
-
-  // Without --past-pause, nothing is repeated from before a pause that the machine had reached,
-  // wherever the bit broke.
-  claim every contents: List<u8> {
-    if succeeds and io.holds(job.name, contents) and not request.may_pass_pause {
-      rules.is_after_pauses(contents, result.rest_offset, request.reached)
-    }
-  }
-
-  // It only refuses a job that has a problem, or a restart that isn't possible.
-  claim every contents: List<u8> {
-    if io.holds(job.name, contents) {
-      (if fails Refusal(_) { not rules.is_possible(request, contents) })
-        and (if fails BadJob(problem) { plain_survey(contents, request) fails problem })
-    }
-  }
-
-  // Every other refusal comes before a pause's, which names the latest.
-  claim every contents: List<u8> {
-    if io.holds(job.name, contents) and fails Refusal(:past_pause(pause)) {
-      rules.is_only_barred_by(request, contents, pause)
-    }
-  }
-
-  // The spindle's comes just before that, and names the chosen line.
-  claim every contents: List<u8> {
-    if io.holds(job.name, contents) and fails Refusal(:not_turning(line)) {
-      rules.is_stalled_at(request, contents, line)
-    }
-  }
-
-  tracker = watch.fail_if_touched(() => scan(job, request))
-  prove every contents: List<u8> {
-    if io.holds(job.name, contents) and rules.is_possible(request, contents) {
-      restart.plan(tracker) returns _
-    }
-  } by {
-    rules.can_plan(request, contents, tracker)
-  }
-
-  prove every contents: List<u8> {
-    if io.holds(job.name, contents) and restart.plan(tracker) fails :past_pause(pause) {
-      rules.is_only_barred_by(request, contents, pause)
-    }
-  } by {
-    rules.can_plan(request, contents, tracker)
-  }
-
-  prove every contents: List<u8> {
-    if io.holds(job.name, contents) and restart.plan(tracker) fails :not_turning(line) {
-      rules.is_stalled_at(request, contents, line)
-    }
-  } by {
-    rules.can_plan(request, contents, tracker)
-  }
-
-  planned = restart.plan(tracker)
-  opening = planned.opening()
-  prove every contents: List<u8> {
-    if io.holds(job.name, contents) {
-      rules.is_met_by(request, contents, opening, planned.line.offset)
-        and (request.may_pass_pause
-          or rules.is_after_pauses(contents, planned.line.offset, request.reached))
-    }
-  } by {
-    if tracker.entry(request.back) is some(entry) {
-      rules.is_met(request, contents, tracker, entry, opening)
-    }
-  }
-
-  Program { opening, rest_offset: planned.line.offset }
-}
-
-// The job is read twice, since the entry point can be any distance back. A preamble from one
-// version of it mustn't be joined to the rest of another, so nothing is written if the job changes
-// during the scan, and nothing is saved if it changes before the copy ends.
-fn write_restart(job: io.File, watch: Watch, request: Request, add: fn([u8]) fails io.Error) {
-  proved require request.has_needed_feed()
-
-  // The copy reads the job from the program's offset, with no limit, and no failed read is ignored.
-  claim before io.File.read_with(file, at, max_bytes, _) {
-    file.name == job.name
-      and max_bytes == system.no_limit
-      and any prepare(_, _, _) returned program { at == program.rest_offset }
-  }
-
-  claim if succeeds { io.File.read_with returned _ }
-
-  program = prepare(job, watch, request)
-  add(program.opening)
-  watch.fail_if_touched(() => job.read_with(at: program.rest_offset, chunk => add(chunk)))
-}
-
 // Whether this is a file that's replaced whole, and not a pipe, a device or an open descriptor.
 fn is_saved_whole(out: Path) -> Bool {
   found = if Disk.save_target(out) is :other(_) { io.stat(out) } else { io.stat_no_follow(out) }
@@ -290,19 +153,19 @@ fn run(options: Options) {
   request = options.request()
   if options.list {
     watch.fail_if_touched(() => {
-      io.write_stdout(restart.list_choices(watch.fail_if_touched(() => scan(job, request))))
+      io.write_stdout(restart.list_choices(watch.fail_if_touched(() => program.scan(job, request))))
     })
   } else if options.out is some(out) and is_saved_whole(out.path()) {
     // A failure has to leave the earlier file, so the last look comes before the draft replaces it.
     // The sync can be slow, so that comes first.
     file_changes.save_by_writer(out.path(), (edit draft) => watch.fail_if_touched(() => {
-      write_restart(job, watch, request, bytes => draft.add(bytes))
+      program.write(job, watch, request, bytes => draft.add(bytes))
       draft.sync()
     }))
   } else {
     // A pipe can hold up its opening and its last write for any length of time.
     watch.fail_if_touched(() => {
-      io.save_or_print(options.out?.path(), add => write_restart(job, watch, request, add))
+      io.save_or_print(options.out?.path(), add => program.write(job, watch, request, add))
     })
   }
 }

@@ -8,6 +8,7 @@ import ./machine { Machine }
 import ./mistakes { Mistake }
 import ./numbers { Amount, Length }
 import ./request { Request }
+import ./restart { Refusal }
 import ./safety { is_safe_way_to }
 import ./survey { first_lines, plain_survey }
 
@@ -43,6 +44,14 @@ pub spec fn is_met_by(request: Request, job: [u8], opening: [u8], rest_offset: I
     and after_line(target, job, line) returns resumed
     and after_lines(job, line) returns original
     and resumed == original
+}
+
+// Whether the restart isn't possible, and this is the reason to give. Every other refusal comes
+// before the spindle's, which names the chosen line. A pause's comes last, and names the latest.
+pub spec fn is_right_refusal(request: Request, job: [u8], refusal: Refusal) -> Bool {
+  not is_possible(request, job)
+    and (if refusal is :not_turning(line) { is_stalled_at(request, job, line) })
+    and (if refusal is :past_pause(pause) { is_only_barred_by(request, job, pause) })
 }
 
 // Whether the job has the entry that was asked for, neither a pause nor the spindle bars it, and
