@@ -7,33 +7,31 @@ import unix { Metadata }
 // This is longer than one step of the clock that gives files their times, except on a FAT disk.
 const disk_tick = 20ms
 
-// The job's name, and the file that it led to when the run began.
-pub type Watch { name: Path, began: Metadata }
+// The open job, with its name and how it was when the run began.
+pub type WatchedJob { pub readonly file: io.File, name: Path, began: Metadata }
 
-pub fn Watch.new(name: Path, job: io.File) -> Watch {
-  began = file_details.metadata_of(job)
+pub fn WatchedJob.new(name: Path, take file: io.File) -> WatchedJob {
+  began = file_details.metadata_of(file)
 
   // An edit in the same tick gets the same time, so it has to be over before the reads begin.
   _ = tasks.sleep(disk_tick)
-  Watch { name, began }
+  WatchedJob { file, name, began }
 }
 
 // Ends as `work` does, unless the job has changed by then. An old version's refusal is no more use
-// than its restart.
-pub fn Watch.fail_if_touched<T: Owned, E>(self, work: fn() -> T fails E | io.Error) -> T
-    fails E | io.Error {
-  answer = work() catch e {
-    @check()
+// than its restart. Each run has one of these, around all that it reads and writes.
+pub fn WatchedJob.with_last_look<E>(self, work: fn() fails E | io.Error) fails E | io.Error {
+  work() catch e {
+    @fail_if_changed()
     fail e
   }
 
-  @check()
-  answer
+  @fail_if_changed()
 }
 
 // An edit can keep a file's size and put its modification time back, but it can't put back the time
 // of its last status change.
-fn Watch.check(self) {
+pub fn WatchedJob.fail_if_changed(self) {
   is_untouched = look_up(@name) is some(now)
     and is_same(now, @began)
     and (now.size, now.modified, now.changed) == (@began.size, @began.modified, @began.changed)

@@ -5,7 +5,7 @@ import cli
 import file_changes { Writer }
 import file_details
 import io
-import ./job_file { Watch, may_lead_to }
+import ./job_file { WatchedJob, may_lead_to }
 import ./options { Options }
 import ./program
 import ./restart { Refusal }
@@ -87,29 +87,27 @@ fn check_outputs(options: Options) {
 }
 
 fn run(options: Options) {
-  job = io.open(options.job.path())
-  if job.stat().kind != :file {
+  file = io.open(options.job.path())
+  if file.stat().kind != :file {
     fail cli.invalid("restart", "JOB has to be a regular file, since it's read twice")
   }
 
   check_outputs(options)
-  watch = Watch(options.job.path(), job)
+  job = WatchedJob(options.job.path(), file)
   request = options.request()
   if options.list {
-    watch.fail_if_touched(() => {
-      io.write_stdout(restart.list_choices(watch.fail_if_touched(() => program.scan(job, request))))
-    })
+    job.with_last_look(() => io.write_stdout(restart.list_choices(program.scan(job, request))))
   } else if options.out is some(out) and is_saved_whole(out.path()) {
     // A failure has to leave the earlier file, so the last look comes before the draft replaces it.
     // The sync can be slow, so that comes first.
-    file_changes.save_by_writer(out.path(), (edit draft) => watch.fail_if_touched(() => {
-      program.write(job, watch, request, bytes => draft.add(bytes))
+    file_changes.save_by_writer(out.path(), (edit draft) => job.with_last_look(() => {
+      program.write(job, request, bytes => draft.add(bytes))
       draft.sync()
     }))
   } else {
     // A pipe can hold up its opening and its last write for any length of time.
-    watch.fail_if_touched(() => {
-      io.save_or_print(options.out?.path(), add => program.write(job, watch, request, add))
+    job.with_last_look(() => {
+      io.save_or_print(options.out?.path(), add => program.write(job, request, add))
     })
   }
 }
