@@ -1,20 +1,17 @@
 // restart JOB LINE
 //
-// Scans the job as far as the line, and then writes a preamble and copies the rest of the job.
+// Joins the command's parts, and states what the whole of it may read and write.
 import cli
 import file_changes { Writer }
 import file_details
 import io
-import ./job_file { WatchedJob, may_lead_to }
+import ./job_file { WatchedJob }
+import ./messages
 import ./options { Options }
-import ./program
-import ./restart { Refusal }
-import ./survey { BadJob }
+import ./output
+import ./streams { may_lead_to, standard_error, standard_output }
 
 must only panic explicitly
-
-const standard_output: Path = "/dev/stdout"
-const standard_error: Path = "/dev/stderr"
 
 // The limits let any file be read, because of wrong command lines, but only the job is opened.
 claim before io.open(path) {
@@ -67,75 +64,27 @@ spec fn is_known_not_to_be_job(place: Path) -> Bool {
   }
 }
 
-// Whether this is a file that's replaced whole, and not a pipe, a device or an open descriptor.
-fn is_saved_whole(out: Path) -> Bool {
-  found = if Disk.save_target(out) is :other(_) { io.stat(out) } else { io.stat_no_follow(out) }
-  found?.kind is none | some(:file)
-}
-
-// Standard error leads to the job, so even saying that would change it.
-type NowhereToReport {}
-
-// The shell can send either stream to the job, as in `restart job 4 >> job 2>&1`.
-fn check_outputs(options: Options) {
-  job = options.job.path()
-  if io.is_same_file(standard_error, job) { fail NowhereToReport {} }
-  if io.is_same_file(options.out?.path() else standard_output, job) {
-    output: LogLine = if options.out is none { "standard output" } else { "--out" }
-    fail cli.invalid("restart", "{output} is the job itself")
-  }
-}
-
 fn run(options: Options) {
-  file = io.open(options.job.path())
+  name = options.job.path()
+  out = options.out?.path()
+  file = io.open(name)
   if file.stat().kind != :file {
     fail cli.invalid("restart", "JOB has to be a regular file, since it's read twice")
   }
 
-  check_outputs(options)
-  job = WatchedJob(options.job.path(), file)
-  request = options.request()
+  streams.check_outputs(name, out)
+  job = WatchedJob(name, file)
   if options.list {
-    job.with_last_look(() => io.write_stdout(restart.list_choices(program.scan(job, request))))
-  } else if options.out is some(out) and is_saved_whole(out.path()) {
-    // A failure has to leave the earlier file, so the last look comes before the draft replaces it.
-    // The sync can be slow, so that comes first.
-    file_changes.save_by_writer(out.path(), (edit draft) => job.with_last_look(() => {
-      program.write(job, request, bytes => draft.add(bytes))
-      draft.sync()
-    }))
+    output.print_list(job, options.request())
   } else {
-    // A pipe can hold up its opening and its last write for any length of time.
-    job.with_last_look(() => {
-      io.save_or_print(options.out?.path(), add => program.write(job, request, add))
-    })
+    output.write_program(job, options.request(), out)
   }
-}
-
-// Gives the help, or says what's wrong. Either way, any of the words may name the job.
-fn report_usage(usage: cli.Error) -> u8 {
-  words: List<Path> = Env.args().map(word => "{word}")
-  if may_lead_to(standard_error, words) { return 2 }
-  if usage.reason == :help and may_lead_to(standard_output, words) {
-    return cli.report(cli.invalid("restart", "standard output is the job itself"))
-  }
-
-  cli.report(usage)
 }
 
 fn main() -> u8 {
-  options = cli.read<Options>("restart", prints_help: false) catch e { return report_usage(e) }
-  run(options) catch e {
-    // A run can fail before it has checked its outputs, as when the job can't be opened.
-    if may_lead_to(standard_error, [options.job.path()]) { return 2 }
-    return match e {
-      BadJob(problem) => io.report(1, "restart: {problem}")
-      Refusal(refusal) => io.report(1, "restart: {refusal}")
-      cli.Error(usage) => cli.report(usage)
-      io.Error(reason) => io.report(2, "restart: {reason}")
-      NowhereToReport(_) => 2
-    }
+  options = cli.read<Options>("restart", prints_help: false) catch e {
+    return messages.report_usage(e)
   }
 
-  0
+  messages.report_outcome(options.job.path(), () => run(options))
 }

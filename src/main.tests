@@ -9,6 +9,7 @@ import server/scenarios {
 }
 import ./mistakes { Mistake }
 import ./model { Move, Router, millimetre }
+import ./restart { Refusal }
 import ./sample_jobs
 
 const panel = """
