@@ -33,7 +33,7 @@ pub fn WatchedJob.with_last_look<E>(self, work: fn() fails E | io.Error) fails E
 // of its last status change.
 pub fn WatchedJob.fail_if_changed(self) {
   is_untouched = look_up(@name) is some(now)
-    and is_same(now, @began)
+    and (now.device, now.inode) == (@began.device, @began.inode)
     and (now.size, now.modified, now.changed) == (@began.size, @began.modified, @began.changed)
   if not is_untouched { fail io.error(@name, :changed) }
 }
@@ -43,8 +43,4 @@ pub fn look_up(name: Path) -> Metadata? {
   file_details.metadata(name, follow: true) catch io.Error { reason: :invalid | :denied, .. } {
     none
   }
-}
-
-pub fn is_same(first: Metadata, second: Metadata) -> Bool {
-  (first.device, first.inode) == (second.device, second.inode)
 }
