@@ -65,7 +65,7 @@ fn Settings.update(edit self, block: Block) fails Mistake {
   if block.coordinates is some(coordinates) { @coordinates = coordinates }
   if block.motion is some(motion) { @motion = motion }
   if block.fixture is some(fixture) { @fixture = fixture }
-  if block.feed is some(feed) { @feed = to_length(feed, @units) }
+  if block.feed is some(feed) { @feed = in_nanometres(feed, @units) }
   if block.rpm is some(rpm) { @rpm = rpm }
   if block.next_bit is some(bit) { @next_bit = bit }
   if block.changes_bit {
@@ -88,8 +88,8 @@ fn Machine.move(edit self, block: Block) fails Mistake {
   units = @settings.units
   if @settings.motion is :clockwise | :counterclockwise {
     if not has_centre(block) { fail :no_centre }
-    if block.i is some(i) { _ = to_length(i, units) }
-    if block.j is some(j) { _ = to_length(j, units) }
+    if block.i is some(i) { _ = in_nanometres(i, units) }
+    if block.j is some(j) { _ = in_nanometres(j, units) }
   } else if has_centre(block) {
     fail :stray_centre
   }
@@ -97,9 +97,9 @@ fn Machine.move(edit self, block: Block) fails Mistake {
   if not @settings.can_move() { fail :no_feed }
 
   (from_x, from_y, from_z) = @measured_from(block)
-  if block.x is some(x) { @position.x = in_reach(from_x + to_length(x, units)) }
-  if block.y is some(y) { @position.y = in_reach(from_y + to_length(y, units)) }
-  if block.z is some(z) { @position.z = in_reach(from_z + to_length(z, units)) }
+  if block.x is some(x) { @position.x = in_reach(from_x + in_nanometres(x, units)) }
+  if block.y is some(y) { @position.y = in_reach(from_y + in_nanometres(y, units)) }
+  if block.z is some(z) { @position.z = in_reach(from_z + in_nanometres(z, units)) }
 }
 
 // Returns the place on the table that a move's X, Y and Z are measured from.
@@ -118,24 +118,24 @@ fn Machine.declare_position(edit self, block: Block) fails Mistake {
   units = @settings.units
   edit shift = @settings.shift
   if block.x is some(x) {
-    shift.x = in_reach(@position.x - origin.x - to_length(x, units))
+    shift.x = in_reach(@position.x - origin.x - in_nanometres(x, units))
   }
 
   if block.y is some(y) {
-    shift.y = in_reach(@position.y - origin.y - to_length(y, units))
+    shift.y = in_reach(@position.y - origin.y - in_nanometres(y, units))
   }
 
   if block.z is some(z) {
-    shift.z = in_reach(@position.z - origin.z - to_length(z, units))
+    shift.z = in_reach(@position.z - origin.z - in_nanometres(z, units))
   }
 }
 
 // Returns the point with each axis that the block names replaced.
 fn with_axes(point: Point, block: Block, units: Units) -> Point fails Mistake {
   Point {
-    x: if block.x is some(x) { to_length(x, units) } else { point.x },
-    y: if block.y is some(y) { to_length(y, units) } else { point.y },
-    z: if block.z is some(z) { to_length(z, units) } else { point.z },
+    x: if block.x is some(x) { in_nanometres(x, units) } else { point.x },
+    y: if block.y is some(y) { in_nanometres(y, units) } else { point.y },
+    z: if block.z is some(z) { in_nanometres(z, units) } else { point.z },
   }
 }
 
@@ -146,7 +146,7 @@ fn fixture_named(p: Amount?) -> Fixture fails Mistake {
   Fixture.of(whole - 1) else fail :bad_fixture
 }
 
-fn to_length(number: Number, units: Units) -> Length fails Mistake {
+fn in_nanometres(number: Number, units: Units) -> Length fails Mistake {
   numbers.to_length(number, units) else fail :bad_inches
 }
 

@@ -174,7 +174,7 @@ fn refused_for_pause(line: Int) -> CommandResult {
   )
 }
 
-test "going back past a pause is refused, even if it's on the requested line" with scenarios {
+test "going back past a pause is refused, even if it's on LINE" with scenarios {
   with_tool(() => {
     write_file("job", two_faces)
     for arguments in ["job 8", "job 10", "job 12 --back 1", "job 10 -o new"] {
@@ -195,7 +195,7 @@ test "a pause on the entry's own line counts, and the latest is named" with scen
   })
 }
 
-test "a pause before the entry, after the line or in a comment doesn't count" with scenarios {
+test "a pause before the entry, after LINE or in a comment doesn't count" with scenarios {
   with_tool(() => {
     write_file("job", "Z5\nM0\nZ-1 (M0)\nX1 ; M0\nM0\n")
     expect run_command("job 4").stdout.starts_with("(Restart from line 3)\n")
@@ -1515,7 +1515,7 @@ fn check_mistake(seed: u64, at: Int, mistake: Mistake) {
     expect run_command("bad {line}") == refused(1, "line {bad_line}: {mistake.message}")
   }
 
-  // Past the requested line, it's only copied.
+  // Past LINE, it's only copied.
   var expected = run_command("good {at} --past-pause")
   if expected.exit_code == 0 {
     expected.stdout = "{expected.stdout.trim_suffix(later)}{planted}\n{later}"

@@ -21,7 +21,7 @@ type Place =
 type DigitValue = Int where 0 <= it < one
 
 // As much of a word as has been read.
-type Word {
+type PartialWord {
   letter: u8 = 0,
   is_negative: Bool = false,
   has_digit: Bool = false,
@@ -33,7 +33,7 @@ pub type Scanner {
   // The words of the current line.
   pub readonly block: Block = Block {},
   place: Place = :between_words,
-  word: Word = Word {},
+  word: PartialWord = PartialWord {},
 }
 
 pub fn Scanner.new() -> Scanner { Scanner {} }
@@ -63,7 +63,7 @@ pub spec fn Reading.after_byte(self, byte: u8) -> Reading {
 // This leaves out a word that has ended, since nothing looks at it again.
 pub spec fn Scanner.reading(self) -> Reading {
   is_in_word = @place is :after_letter | :in_whole | :in_fraction
-  :going(if is_in_word { self } else { Scanner { ..self, word: Word {} } })
+  :going(if is_in_word { self } else { Scanner { ..self, word: PartialWord {} } })
 }
 
 pub spec fn between_words(block: Block) -> Reading { :going(Scanner { block }) }
@@ -186,7 +186,7 @@ fn Scanner.read_between_words(edit self, byte: u8) fails Mistake {
     '(' => @place = :in_parentheses
     ';' => @place = :after_semicolon
     'A'..='Z' | 'a'..='z' => {
-      @word = Word { letter: byte.upper_ascii() }
+      @word = PartialWord { letter: byte.upper_ascii() }
       @place = :after_letter
     }
     else => fail :stray_byte
@@ -199,13 +199,13 @@ fn Scanner.end_word(edit self) fails Mistake {
   @place = :between_words
 }
 
-fn Word.add_whole_digit(edit self, digit: u8) fails Mistake {
+fn PartialWord.add_whole_digit(edit self, digit: u8) fails Mistake {
   @magnitude = Amount.of(@magnitude * 10 + Int(digit) * one) else fail :too_many_digits
   @has_digit = true
 }
 
 // Zeros may follow the last place, since they don't change the number.
-fn Word.add_fraction_digit(edit self, digit: u8) fails Mistake {
+fn PartialWord.add_fraction_digit(edit self, digit: u8) fails Mistake {
   if @digit_value == 0 and digit != 0 { fail :too_many_digits }
   @magnitude = Amount.of(@magnitude + Int(digit) * @digit_value) else fail :too_many_digits
   @digit_value /= 10

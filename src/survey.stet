@@ -1,4 +1,4 @@
-// Scans a job from its start through the line that the machine had reached, a chunk at a time.
+// Scans a job from its start through LINE, a chunk at a time.
 import ./blocks { Block }
 import ./entries { Line, Tracker }
 import ./lines { block_at, next_start, start_of }

@@ -4,18 +4,18 @@ import ./numbers { Length, one }
 
 fn survey(
   job: [u8],
-  line: LineNumber,
+  reached: LineNumber,
   surface: Length = 0,
   chunk_size: Int = 4096,
   in_cut: Bool = false,
 ) -> Tracker {
-  var so_far = Survey(Request { reached: line, broke_at: line, surface, in_cut })
+  var so_far = Survey(Request { reached, broke_at: reached, surface, in_cut })
   for chunk in job.chunks(chunk_size) { so_far.read(chunk) }
   so_far.finish()
 }
 
-fn entry_line(job: [u8], line: LineNumber, surface: Length = 0) -> Int? {
-  survey(job, line, surface).entry(back: 0)?.line.number
+fn entry_line(job: [u8], reached: LineNumber, surface: Length = 0) -> Int? {
+  survey(job, reached, surface).entry(back: 0)?.line.number
 }
 
 const two_cuts = """
@@ -29,7 +29,7 @@ const two_cuts = """
   X30
   """
 
-test "the entry is the latest at or before the line" {
+test "the entry is the latest at or before LINE" {
   expect entry_line(two_cuts, 1) is none
   expect entry_line(two_cuts, each(2..=6)) == 2
   expect entry_line(two_cuts, each(7..=8)) == 7
@@ -69,8 +69,8 @@ test "the surface is on the table, and offsets don't move it" {
   expect entry_line("Z25\nZ17\nZ-1", 3, surface: 18 * one) == 2
 }
 
-fn cut_line(job: [u8], line: LineNumber, surface: Length = 0) -> Int? {
-  survey(job, line, surface, in_cut: true).entry(back: 0)?.line.number
+fn cut_line(job: [u8], reached: LineNumber, surface: Length = 0) -> Int? {
+  survey(job, reached, surface, in_cut: true).entry(back: 0)?.line.number
 }
 
 test "with in_cut, the entry is the latest move that ends in the wood" {
@@ -94,7 +94,7 @@ test "no move is a cut before the first entry point" {
   expect cut_line(job, 5, surface: 18 * one) == 5
 }
 
-test "the line has to be one that the machine could have reached" {
+test "LINE has to be one that the machine could have reached" {
   expect survey("", 1) fails :ends_early(0)
   expect survey(each("X1\nX2", "X1\nX2\n", "X1\r\n\r\n"), 3) fails :ends_early(2)
   expect survey("Z-1\nM2\nX1\n", 3) fails :ends_early(2)

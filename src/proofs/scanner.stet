@@ -21,7 +21,11 @@ proof fn reads_whole_digits(start: Scanner, digits: [u8]) {
   claim Reading.going(start).after(digits) == :going(Scanner {
     block: start.block,
     place: :in_whole,
-    word: Word { ..start.word, has_digit: true, magnitude: value_of_digits(digits, 10) * one },
+    word: PartialWord {
+      ..start.word,
+      has_digit: true,
+      magnitude: value_of_digits(digits, 10) * one,
+    },
   })
 
   reads_last_byte(:going(start), digits)
@@ -37,7 +41,7 @@ proof fn reads_fraction_digits(start: Scanner, digits: [u8]) {
   claim 0 <= fraction <= one - place_value(digits.size)
   claim Reading.going(start).after(digits) == :going(Scanner {
     ..start,
-    word: Word {
+    word: PartialWord {
       ..start.word,
       magnitude: start.word.magnitude + fraction,
       digit_value: place_value(digits.size + 1),
@@ -66,7 +70,7 @@ proof fn reads_spelling(block: Block, letter: u8, number: Number, spelling: Spel
 
   start = between_words(block)
   head: [u8] = if spelling.is_negative { [letter, '-'] } else { [letter] }
-  word = Word { letter, is_negative: spelling.is_negative }
+  word = PartialWord { letter, is_negative: spelling.is_negative }
   signed = Scanner {
     block,
     place: if spelling.is_negative { :in_whole } else { :after_letter },
@@ -83,7 +87,7 @@ proof fn reads_spelling(block: Block, letter: u8, number: Number, spelling: Spel
     pointed = Scanner {
       block,
       place: :in_fraction,
-      word: Word { ..word, has_digit: true, magnitude },
+      word: PartialWord { ..word, has_digit: true, magnitude },
     }
 
     reads_in_pieces(start, head + spelling.whole, ['.'] + spelling.fraction)
