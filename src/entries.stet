@@ -5,8 +5,6 @@ import ./mistakes { Mistake }
 import ./numbers { Amount, Length }
 import ./request { Request }
 
-part proofs/entries
-
 pub const remembered = 16
 
 // How many entries before the latest one.
@@ -74,6 +72,9 @@ pub fn Tracker.run(edit self, block: Block, line: Line) fails Mistake {
       every back in 0..remembered { @entry(back) == (old self).entry(back) }
     }
   }
+
+  // It takes every line that the machine does, and leaves the machine as that line does.
+  claim if (old @machine).after(block) returns machine { succeeds and @machine == machine }
 
   claim @request == old @request
   claim if succeeds { @highest == max(old @highest, @machine.position.z) }

@@ -42,6 +42,12 @@ pub fn Machine.run(edit self, block: Block) fails Mistake {
   }
 }
 
+pub spec fn Machine.after(self, block: Block) -> Machine fails Mistake {
+  var machine = self
+  machine.run(block)
+  machine
+}
+
 // Refuses words that the block's action has no use for.
 fn check_words(block: Block) fails Mistake {
   if block.action is some(:dwell) and (block.p is none or has_axis(block)) { fail :bad_dwell }

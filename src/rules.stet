@@ -107,9 +107,7 @@ pub spec fn is_only_barred_by(request: Request, job: [u8], pause: Int) -> Bool {
 }
 
 spec fn after_line(before: Machine, job: [u8], line: Int) -> Machine fails Mistake {
-  var machine = before
-  machine.run(block_at(job, start_of(job, line)))
-  machine
+  before.after(block_at(job, start_of(job, line)))
 }
 
 spec fn after_lines(job: [u8], count: Int) -> Machine fails Mistake {

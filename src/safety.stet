@@ -15,8 +15,7 @@ pub spec data Progress {
 }
 
 pub spec fn Progress.after(self, block: Block) -> Progress fails Mistake {
-  var machine = @machine
-  machine.run(block)
+  machine = @machine.after(block)
   wait = if block.action is some(:dwell) { block.p else 0 } else { 0 }
   touches_spindle = block.changes_bit or block.spindle is not none or block.rpm is not none
   Progress {
