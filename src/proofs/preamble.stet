@@ -10,42 +10,53 @@ spec fn is_reachable(goal: Goal) -> Bool {
     and (position.z >= goal.surface or (goal.plunge_feed is not none and settings.is_turning()))
 }
 
-// This many steps take the tool to the target. A quick move is one more.
-spec fn arrival(goal: Goal) -> Int {
-  if quick_stop(goal) is none { 6 } else { 7 }
-}
+// Each of these is how many steps are done once the step that it names is.
+const after_rise = 1
+const after_bit_change = after_rise + 1
+const after_spindle = after_bit_change + 1
+const after_wait = after_spindle + 1
+const after_travel = after_wait + 1
 
-// This many steps come before the offsets. After a plunge, one more restores the feed.
-spec fn first_offset(goal: Goal) -> Int {
-  arrival(goal) + if goal.plunge_feed is none { 0 } else { 1 }
-}
+spec fn after_quick_move(goal: Goal) -> Int { after_travel + Int(quick_stop(goal) is not none) }
+
+spec fn after_descent(goal: Goal) -> Int { after_quick_move(goal) + 1 }
+
+// The feed only needs a step of its own after a plunge.
+spec fn after_feed(goal: Goal) -> Int { after_descent(goal) + Int(goal.plunge_feed is not none) }
+
+spec fn after_origin(goal: Goal, fixture: Int) -> Int { after_feed(goal) + fixture + 1 }
+
+spec fn after_shift(goal: Goal) -> Int { after_origin(goal, fixture_count - 1) + 1 }
+
+spec fn after_modes(goal: Goal) -> Int { after_shift(goal) + 1 }
 
 // What the first `done` steps have achieved.
 spec fn is_ready_for(done: Int, progress: Progress, goal: Goal) -> Bool {
   Machine { position, settings } = progress.machine
   target = goal.target
   wanted = target.settings
-  offsets_done = done - first_offset(goal)
-  (if done >= 1 and offsets_done < 8 { settings.units == :millimetres })
-    and (if 1 <= done < 6 { position.z == goal.clearance })
-    and (if done >= 2 { settings.bit == wanted.bit and progress.has_new_bit })
-    and (if done >= 3 {
+  (if after_rise <= done < after_modes(goal) { settings.units == :millimetres })
+    and (if after_rise <= done <= after_travel { position.z == goal.clearance })
+    and (if done >= after_bit_change { settings.bit == wanted.bit and progress.has_new_bit })
+    and (if done >= after_spindle {
       settings.rpm == wanted.rpm
         and settings.spindle == wanted.spindle
         and settings.extractor_on == wanted.extractor_on
     })
-    and (if done >= 4 { progress.waited >= needed_wait(goal) })
-    and (if done >= 5 {
+    and (if done >= after_wait { progress.waited >= needed_wait(goal) })
+    and (if done >= after_travel {
       position.x == target.position.x and position.y == target.position.y
     })
-    and (if 6 <= done < arrival(goal) { quick_stop(goal) == position.z })
-    and (if done >= arrival(goal) { position.z == target.position.z })
-    and (if offsets_done >= 0 { settings.feed == wanted.feed })
+    and (if after_travel < done <= after_quick_move(goal) { quick_stop(goal) == position.z })
+    and (if done >= after_descent(goal) { position.z == target.position.z })
+    and (if done >= after_feed(goal) { settings.feed == wanted.feed })
     and (every fixture in 0..fixture_count {
-      if offsets_done > fixture { settings.origins[fixture] == wanted.origins[fixture] }
+      if done >= after_origin(goal, fixture) {
+        settings.origins[fixture] == wanted.origins[fixture]
+      }
     })
-    and (if offsets_done >= 7 { settings.shift == wanted.shift })
-    and (if offsets_done >= 8 { progress.machine == target })
+    and (if done >= after_shift(goal) { settings.shift == wanted.shift })
+    and (if done >= after_modes(goal) { progress.machine == target })
 }
 
 proof fn step_is_safe(goal: Goal, all: [Step], done: Int, progress: Progress) {
@@ -53,7 +64,7 @@ proof fn step_is_safe(goal: Goal, all: [Step], done: Int, progress: Progress) {
   require steps(goal) returns _
   require all == steps(goal)
   require 0 <= done < all.size and is_ready_for(done, progress, goal)
-  claim all.size == first_offset(goal) + 8
+  claim all.size == after_modes(goal)
   claim progress.after(all[done].block) returns next
     and allows(goal, progress, all[done].block, next)
     and is_ready_for(done + 1, next, goal)
