@@ -1,4 +1,5 @@
-// These tests run the real main on a simulated machine.
+// These tests run the real main on a simulated machine. So do those in tests/, which has a file for
+// each rule.
 import file_details
 import io
 import random
@@ -11,55 +12,15 @@ import ./mistakes { Mistake }
 import ./model { Move, Router, millimetre }
 import ./restart { Refusal }
 import ./sample_jobs
-
-const panel = """
-  (Two slots in a cabin panel)
-  G20 T2 M6
-  G10 P2 X4 Y8
-  G55 S18000 M3 M8
-  G0 Z0.5
-  X1 Y1
-  G1 Z-0.25 F20
-  G91 X6 F80
-  G0 Z0.35
-  Y2
-  G1 Z-0.35 F20
-  X-6 F80
-  G0 Z0.75
-  M5 M9 M2
-
-  """
-
-const panel_from_11 = """
-  (Restart from line 11)
-  G21 G53 G0 Z12.7                (rise to clearance height)
-  T2 M6                           (load and measure the new bit)
-  S18000 M3 M8                    (restore the spindle and the extractor)
-  G4 P5                           (let the spindle reach its speed)
-  G53 G0 X279.4 Y279.4            (travel to the entry point)
-  G53 G1 Z2.54 F508               (come down to where the entry starts)
-  G10 P1 X0 Y0 Z0                 (restore the origin of G54)
-  G10 P2 X101.6 Y203.2 Z0         (restore the origin of G55)
-  G10 P3 X0 Y0 Z0                 (restore the origin of G56)
-  G10 P4 X0 Y0 Z0                 (restore the origin of G57)
-  G10 P5 X0 Y0 Z0                 (restore the origin of G58)
-  G10 P6 X0 Y0 Z0                 (restore the origin of G59)
-  G52 X0 Y0 Z0                    (restore the shift)
-  G20 G91 G55 G1 T2               (restore the modes and the next bit)
-  (The job goes on from its line 11)
-  G1 Z-0.35 F20
-  X-6 F80
-  G0 Z0.75
-  M5 M9 M2
-
-  """
-
-fn with_tool(scene: fn()) {
-  scenarios.run(main, autostart: false, files: [("panel", panel)], scene)
+import ./tests/answers {
+  printed, refused, refused_for_clearance, refused_for_pause, refused_for_spindle,
+}
+import ./tests/jobs {
+  fast_ramp, panel, panel_from_11, thick_board, turned_panel, two_faces, two_slots,
 }
 
-fn refused(exit_code: u8, message: Str) -> CommandResult {
-  CommandResult { exit_code, stderr: "restart: {message}\n" }
+pub fn with_tool(scene: fn()) {
+  scenarios.run(main, autostart: false, files: [("panel", panel)], scene)
 }
 
 test "a restart, worked by hand" with scenarios {
@@ -78,30 +39,6 @@ test "the clearance and the surface can be given" with scenarios {
     // This is lower than the entry's start.
     expect run_command("panel 12 --clearance 1") == refused_for_clearance("12.7")
   })
-}
-
-// Its Z zero is on top of an 18 mm board, so its Z15 is Z33 on the table.
-const thick_board = """
-  G10 P1 Z18
-  S18000 M3
-  G0 Z15
-  X50
-  Z2
-  G1 Z-6 F600
-  X100
-  Z-12
-  X50
-  Z-18.2
-  X100
-
-  """
-
-fn refused_for_clearance(highest: Str) -> CommandResult {
-  refused(
-    1,
-    "the job has been up to Z{highest}, so --clearance can't be lower "
-      + "(it's in millimetres on the table)",
-  )
 }
 
 test "a clearance can't be lower than the job has been, though a list ignores it" with scenarios {
@@ -130,24 +67,6 @@ test "an earlier entry can be listed and chosen" with scenarios {
   })
 }
 
-const two_faces = """
-  S18000 M3 M8
-  G4 P30
-  G0 Z15
-  X10 Y10
-  G1 Z-6 F600
-  X200
-  G0 Z15
-  M5 M0 (turn the panel over)
-  M3
-  G0 X10 Y50
-  G1 Z-3
-  X200 (no M0 here)
-  G0 Z15 M0
-  M30
-
-  """
-
 // The second pause is on an entry's own line.
 const two_pauses = """
   S12000 M3
@@ -165,14 +84,6 @@ const two_pauses = """
   M2
 
   """
-
-fn refused_for_pause(line: Int) -> CommandResult {
-  refused(
-    1,
-    "this goes back past the pause at line {line}, so put the work and the clamps back as they "
-      + "were for that cut, and give --past-pause",
-  )
-}
 
 test "going back past a pause is refused, even if it's on LINE" with scenarios {
   with_tool(() => {
@@ -250,8 +161,6 @@ const zero_offsets = """
   G10 P6 X0 Y0 Z0                 (restore the origin of G59)
   G52 X0 Y0 Z0                    (restore the shift)
   """
-
-fn printed(program: Str) -> CommandResult { CommandResult { stdout: program } }
 
 test "the spindle gets the job's own wait, on either side of a pause" with scenarios {
   with_tool(() => {
@@ -395,19 +304,6 @@ test "any G4 of over 5 seconds lengthens the wait, and nothing else does" with s
     expect run_command("job 3").stdout.contains("\nG4 {wait} ")
   })
 }
-
-const fast_ramp = """
-  S18000 M3
-  G0 Z15
-  X10 Y10
-  G1 Z0 F200
-  F6000
-  X110 Z-3
-  X300
-  G0 Z15
-  M2
-
-  """
 
 test "--plunge slows the way down to a fast ramp, and the job gets its feed back" with scenarios {
   with_tool(() => {
@@ -613,13 +509,6 @@ test "--in-cut needs --plunge" with scenarios {
   })
 }
 
-fn refused_for_spindle(line: Int) -> CommandResult {
-  refused(
-    1,
-    "the spindle isn't turning at line {line}, so the new bit can't come down into the cut",
-  )
-}
-
 test "a spindle that isn't turning is refused before a pause, and after all else" with scenarios {
   with_tool(() => {
     write_file(
@@ -700,24 +589,6 @@ test "a list of cuts takes no notice of the spindle or of --plunge" with scenari
       """)
   })
 }
-
-const two_slots = """
-  G10 P1 X100 Y100 Z0
-  S18000 M3 M8
-  G0 Z15
-  X0 Y0
-  Z2
-  G1 Z-6 F600
-  X250 F3000
-  G0 Z15
-  X300
-  Z3
-  G1 Z-6 F600
-  X550 F3000
-  G0 Z15
-  M30
-
-  """
 
 test "--approach comes down quickly, and leaves the last of the way to the plunge" with scenarios {
   with_tool(() => {
@@ -945,20 +816,6 @@ test "--list takes no notice of a valid approach" with scenarios {
       """)
   })
 }
-
-// The panel is turned at the pause, and its clamps then need Z60.
-const turned_panel = """
-  S9000 M3
-  G0 Z15
-  G1 Z-5 F300
-  X50
-  G0 Z60
-  M0
-  X200
-  G1 Z-5
-  X250
-
-  """
 
 test "a break that's noticed late doesn't hide a pause or a higher clearance" with scenarios {
   with_tool(() => {
