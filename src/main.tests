@@ -13,7 +13,8 @@ import ./model { Move, Router, millimetre }
 import ./restart { Refusal }
 import ./sample_jobs
 import ./tests/answers {
-  printed, refused, refused_for_clearance, refused_for_pause, refused_for_spindle,
+  Opening, printed, refused, refused_for_clearance, refused_for_pause, refused_for_spindle,
+  restarted, step, zero,
 }
 import ./tests/jobs {
   fast_ramp, panel, panel_from_11, thick_board, turned_panel, two_faces, two_slots,
@@ -152,94 +153,33 @@ test "--list marks each entry that needs --past-pause, even if it's given" with 
   })
 }
 
-const zero_offsets = """
-  G10 P1 X0 Y0 Z0                 (restore the origin of G54)
-  G10 P2 X0 Y0 Z0                 (restore the origin of G55)
-  G10 P3 X0 Y0 Z0                 (restore the origin of G56)
-  G10 P4 X0 Y0 Z0                 (restore the origin of G57)
-  G10 P5 X0 Y0 Z0                 (restore the origin of G58)
-  G10 P6 X0 Y0 Z0                 (restore the origin of G59)
-  G52 X0 Y0 Z0                    (restore the shift)
-  """
-
 test "the spindle gets the job's own wait, on either side of a pause" with scenarios {
   with_tool(() => {
     write_file("job", two_faces)
-    expect run_command("job 12 --back 1 --past-pause") == printed("""
-      (Restart from line 5)
-      G21 G53 G0 Z15                  (rise to clearance height)
-      T1 M6                           (load and measure the new bit)
-      S18000 M3 M8                    (restore the spindle and the extractor)
-      G4 P30                          (let the spindle reach its speed)
-      G53 G0 X10 Y10                  (travel to the entry point)
-      G53 G1 Z15 F600                 (come down to where the entry starts)
-      {zero_offsets}
-      G21 G90 G54 G1 T1               (restore the modes and the next bit)
-      (The job goes on from its line 5)
-      G1 Z-6 F600
-      X200
-      G0 Z15
-      M5 M0 (turn the panel over)
-      M3
-      G0 X10 Y50
-      G1 Z-3
-      X200 (no M0 here)
-      G0 Z15 M0
-      M30
+    usual = Opening {
+      line: 5,
+      clearance: "Z15",
+      spindle: "S18000 M3 M8",
+      travel: "X10 Y10",
+      descent: "G1 Z15 F600",
+    }
 
-      """)
-    expect run_command("job 12") == printed("""
-      (Restart from line 11)
-      G21 G53 G0 Z15                  (rise to clearance height)
-      T1 M6                           (load and measure the new bit)
-      S18000 M3 M8                    (restore the spindle and the extractor)
-      G4 P30                          (let the spindle reach its speed)
-      G53 G0 X10 Y50                  (travel to the entry point)
-      G53 G1 Z15 F600                 (come down to where the entry starts)
-      {zero_offsets}
-      G21 G90 G54 G1 T1               (restore the modes and the next bit)
-      (The job goes on from its line 11)
-      G1 Z-3
-      X200 (no M0 here)
-      G0 Z15 M0
-      M30
-
-      """)
+    expect run_command("job 12 --back 1 --past-pause")
+      == restarted(two_faces, Opening { ..usual, wait: "P30" })
+    expect run_command("job 12")
+      == restarted(two_faces, Opening { ..usual, line: 11, travel: "X10 Y50", wait: "P30" })
   })
 }
 
 test "the longest wait before the chosen entry is used, in any units" with scenarios {
   with_tool(() => {
-    write_file(
-      "job",
-      """
-        G20 S9000 M3
-        G4 P7.50
-        G4 P6
-        G0 Z0.5
-        X1 Y1
-        Z0.1
-        G1 Z-0.25 F20
-        G0 Z0.5
-        G4 P60
-        X2
-        G1 Z-0.25
-        G0 Z0.5
-        M2
-
-        """,
-    )
-    expect run_command("job 11 --back 1") == printed("""
-      (Restart from line 7)
-      G21 G53 G0 Z12.7                (rise to clearance height)
-      T1 M6                           (load and measure the new bit)
-      S9000 M3 M9                     (restore the spindle and the extractor)
-      G4 P7.5                         (let the spindle reach its speed)
-      G53 G0 X25.4 Y25.4              (travel to the entry point)
-      G53 G1 Z2.54 F508               (come down to where the entry starts)
-      {zero_offsets}
-      G20 G90 G54 G1 T1               (restore the modes and the next bit)
-      (The job goes on from its line 7)
+    job = """
+      G20 S9000 M3
+      G4 P7.50
+      G4 P6
+      G0 Z0.5
+      X1 Y1
+      Z0.1
       G1 Z-0.25 F20
       G0 Z0.5
       G4 P60
@@ -248,45 +188,38 @@ test "the longest wait before the chosen entry is used, in any units" with scena
       G0 Z0.5
       M2
 
-      """)
+      """
+    write_file("job", job)
+    usual = Opening {
+      line: 7,
+      clearance: "Z12.7",
+      spindle: "S9000 M3 M9",
+      travel: "X25.4 Y25.4",
+      descent: "G1 Z2.54 F508",
+      modes: "G20 G90 G54 G1 T1",
+    }
+
+    expect run_command("job 11 --back 1") == restarted(job, Opening { ..usual, wait: "P7.5" })
   })
 }
 
 test "short waits aren't added up, and a later one doesn't count" with scenarios {
   with_tool(() => {
-    write_file(
-      "job",
-      """
-        S12000 M3
-        G4 P3
-        G4 P4
-        G0 Z10
-        G1 Z-2 F300
-        G4 P20
-        X40
-        G0 Z10
-        M2
-
-        """,
-    )
-    expect run_command("job 7 --past-pause") == printed("""
-      (Restart from line 5)
-      G21 G53 G0 Z10                  (rise to clearance height)
-      T1 M6                           (load and measure the new bit)
-      S12000 M3 M9                    (restore the spindle and the extractor)
-      G4 P5                           (let the spindle reach its speed)
-      G53 G0 X0 Y0                    (travel to the entry point)
-      G53 G1 Z10 F300                 (come down to where the entry starts)
-      {zero_offsets}
-      G21 G90 G54 G1 T1               (restore the modes and the next bit)
-      (The job goes on from its line 5)
+    job = """
+      S12000 M3
+      G4 P3
+      G4 P4
+      G0 Z10
       G1 Z-2 F300
       G4 P20
       X40
       G0 Z10
       M2
 
-      """)
+      """
+    write_file("job", job)
+    usual = Opening { line: 5, clearance: "Z10", spindle: "S12000 M3 M9", descent: "G1 Z10 F300" }
+    expect run_command("job 7 --past-pause") == restarted(job, Opening { ..usual, wait: "P5" })
   })
 }
 
@@ -308,24 +241,16 @@ test "any G4 of over 5 seconds lengthens the wait, and nothing else does" with s
 test "--plunge slows the way down to a fast ramp, and the job gets its feed back" with scenarios {
   with_tool(() => {
     write_file("job", fast_ramp)
-    expect run_command("job 7 --plunge 250") == printed("""
-      (Restart from line 6)
-      G21 G53 G0 Z15                  (rise to clearance height)
-      T1 M6                           (load and measure the new bit)
-      S18000 M3 M9                    (restore the spindle and the extractor)
-      G4 P5                           (let the spindle reach its speed)
-      G53 G0 X10 Y10                  (travel to the entry point)
-      G53 G1 Z0 F250                  (come down to where the entry starts)
-      F6000                           (restore the feed)
-      {zero_offsets}
-      G21 G90 G54 G1 T1               (restore the modes and the next bit)
-      (The job goes on from its line 6)
-      X110 Z-3
-      X300
-      G0 Z15
-      M2
+    usual = Opening {
+      line: 6,
+      clearance: "Z15",
+      spindle: "S18000 M3 M9",
+      travel: "X10 Y10",
+      descent: "G1 Z0 F6000",
+    }
 
-      """)
+    expect run_command("job 7 --plunge 250")
+      == restarted(fast_ramp, Opening { ..usual, descent: "G1 Z0 F250", restored_feed: "F6000" })
   })
 }
 
@@ -381,116 +306,94 @@ const relief = """
 test "--in-cut lowers the new bit to the start of the latest cut" with scenarios {
   with_tool(() => {
     write_file("job", relief)
-    expect run_command("job 9 --in-cut --plunge 300") == printed("""
-      (Restart from line 9)
-      G21 G53 G0 Z15                  (rise to clearance height)
-      T1 M6                           (load and measure the new bit)
-      S18000 M3 M8                    (restore the spindle and the extractor)
-      G4 P5                           (let the spindle reach its speed)
-      G53 G0 X120 Y100                (travel to the entry point)
-      G53 G1 Z-3.5 F300               (come down into the cut)
-      F3000                           (restore the feed)
-      G10 P1 X100 Y100 Z0             (restore the origin of G54)
-      G10 P2 X0 Y0 Z0                 (restore the origin of G55)
-      G10 P3 X0 Y0 Z0                 (restore the origin of G56)
-      G10 P4 X0 Y0 Z0                 (restore the origin of G57)
-      G10 P5 X0 Y0 Z0                 (restore the origin of G58)
-      G10 P6 X0 Y0 Z0                 (restore the origin of G59)
-      G52 X0 Y0 Z0                    (restore the shift)
-      G21 G90 G54 G1 T1               (restore the modes and the next bit)
-      (The job goes on from its line 9)
-      Y1
-      X10 Z-2.25
-      G0 Z15
-      M30
+    at_entry = Opening {
+      line: 5,
+      clearance: "Z15",
+      spindle: "S18000 M3 M8",
+      travel: "X100 Y100",
+      descent: "G1 Z15 F600",
+      origins: ["X100 Y100 Z0"],
+    }
 
-      """)
+    expect run_command("job 9 --in-cut --plunge 300") == restarted(relief, Opening {
+      ..at_entry,
+      line: 9,
+      travel: "X120 Y100",
+      descent: "G1 Z-3.5 F300",
+      is_into_cut: true,
+      restored_feed: "F3000",
+    })
   })
 }
 
 test "a pause before the chosen cut bars nothing, and a wait there counts" with scenarios {
   with_tool(() => {
-    write_file(
-      "job",
-      """
-        G20 T2 M6
-        S16000 M3
-        G0 Z0.5
-        X1 Y1
-        G1 Z-0.25 F20
-        G91 X2 M0 (clear the chips)
-        G4 P12
-        G92 X0 T3
-        G3 X1 Y1 J1 F10
-        G4 P40
-        G1 Y2 F80
-        G0 Z0.75
-        M2
-
-        """,
-    )
-    expect run_command("job 10 --in-cut --plunge 300") == printed("""
-      (Restart from line 9)
-      G21 G53 G0 Z12.7                (rise to clearance height)
-      T2 M6                           (load and measure the new bit)
-      S16000 M3 M9                    (restore the spindle and the extractor)
-      G4 P12                          (let the spindle reach its speed)
-      G53 G0 X76.2 Y25.4              (travel to the entry point)
-      G53 G1 Z-6.35 F254              (come down into the cut)
-      F254                            (restore the feed)
-      G10 P1 X0 Y0 Z0                 (restore the origin of G54)
-      G10 P2 X0 Y0 Z0                 (restore the origin of G55)
-      G10 P3 X0 Y0 Z0                 (restore the origin of G56)
-      G10 P4 X0 Y0 Z0                 (restore the origin of G57)
-      G10 P5 X0 Y0 Z0                 (restore the origin of G58)
-      G10 P6 X0 Y0 Z0                 (restore the origin of G59)
-      G52 X76.2 Y0 Z0                 (restore the shift)
-      G20 G91 G54 G3 T3               (restore the modes and the next bit)
-      (The job goes on from its line 9)
+    job = """
+      G20 T2 M6
+      S16000 M3
+      G0 Z0.5
+      X1 Y1
+      G1 Z-0.25 F20
+      G91 X2 M0 (clear the chips)
+      G4 P12
+      G92 X0 T3
       G3 X1 Y1 J1 F10
       G4 P40
       G1 Y2 F80
       G0 Z0.75
       M2
 
-      """)
+      """
+    write_file("job", job)
+    usual = Opening {
+      line: 9,
+      clearance: "Z12.7",
+      bit: "T2",
+      spindle: "S16000 M3 M9",
+      travel: "X76.2 Y25.4",
+      descent: "G1 Z-6.35 F254",
+      is_into_cut: true,
+      restored_feed: "F254",
+      shift: "X76.2 Y0 Z0",
+      modes: "G20 G91 G54 G3 T3",
+    }
+
+    expect run_command("job 10 --in-cut --plunge 300")
+      == restarted(job, Opening { ..usual, wait: "P12" })
   })
 }
 
 test "--back counts cuts, and a rapid one is approached at the plunge feed" with scenarios {
   with_tool(() => {
-    write_file(
-      "job",
-      """
-        S12000 M3
-        G0 Z10
-        X5
-        Z-2
-        X30
-        G1 Z-6 F400
-        G0 Z10
-        M2
-
-        """,
-    )
-    expect run_command("job 7 --in-cut --plunge 150.5 --back 1 --clearance 40") == printed("""
-      (Restart from line 5)
-      G21 G53 G0 Z40                  (rise to clearance height)
-      T1 M6                           (load and measure the new bit)
-      S12000 M3 M9                    (restore the spindle and the extractor)
-      G4 P5                           (let the spindle reach its speed)
-      G53 G0 X5 Y0                    (travel to the entry point)
-      G53 G1 Z-2 F150.5               (come down into the cut)
-      F0                              (restore the feed)
-      {zero_offsets}
-      G21 G90 G54 G0 T1               (restore the modes and the next bit)
-      (The job goes on from its line 5)
+    job = """
+      S12000 M3
+      G0 Z10
+      X5
+      Z-2
       X30
       G1 Z-6 F400
       G0 Z10
       M2
 
-      """)
+      """
+    write_file("job", job)
+    at_entry = Opening {
+      line: 4,
+      clearance: "Z40",
+      spindle: "S12000 M3 M9",
+      travel: "X5 Y0",
+      descent: "G0 Z10 F0",
+      modes: "G21 G90 G54 G0 T1",
+    }
+
+    expect run_command("job 7 --in-cut --plunge 150.5 --back 1 --clearance 40")
+      == restarted(job, Opening {
+        ..at_entry,
+        line: 5,
+        descent: "G1 Z-2 F150.5",
+        is_into_cut: true,
+        restored_feed: "F0",
+      })
   })
 }
 
@@ -593,89 +496,59 @@ test "a list of cuts takes no notice of the spindle or of --plunge" with scenari
 test "--approach comes down quickly, and leaves the last of the way to the plunge" with scenarios {
   with_tool(() => {
     write_file("job", two_slots)
-    expect run_command("job 7 --clearance 120 --plunge 100 --approach 5") == printed("""
-      (Restart from line 6)
-      G21 G53 G0 Z120                 (rise to clearance height)
-      T1 M6                           (load and measure the new bit)
-      S18000 M3 M8                    (restore the spindle and the extractor)
-      G4 P5                           (let the spindle reach its speed)
-      G53 G0 X100 Y100                (travel to the entry point)
-      G53 G0 Z7                       (come down quickly)
-      G53 G1 Z2 F100                  (come down to where the entry starts)
-      F600                            (restore the feed)
-      G10 P1 X100 Y100 Z0             (restore the origin of G54)
-      G10 P2 X0 Y0 Z0                 (restore the origin of G55)
-      G10 P3 X0 Y0 Z0                 (restore the origin of G56)
-      G10 P4 X0 Y0 Z0                 (restore the origin of G57)
-      G10 P5 X0 Y0 Z0                 (restore the origin of G58)
-      G10 P6 X0 Y0 Z0                 (restore the origin of G59)
-      G52 X0 Y0 Z0                    (restore the shift)
-      G21 G90 G54 G1 T1               (restore the modes and the next bit)
-      (The job goes on from its line 6)
-      G1 Z-6 F600
-      X250 F3000
-      G0 Z15
-      X300
-      Z3
-      G1 Z-6 F600
-      X550 F3000
-      G0 Z15
-      M30
+    usual = Opening {
+      line: 6,
+      clearance: "Z120",
+      spindle: "S18000 M3 M8",
+      travel: "X100 Y100",
+      descent: "G1 Z2 F100",
+      restored_feed: "F600",
+      origins: ["X100 Y100 Z0"],
+    }
 
-      """)
+    expect run_command("job 7 --clearance 120 --plunge 100 --approach 5")
+      == restarted(two_slots, Opening { ..usual, quick_move: "Z7" })
   })
 }
 
 test "the approach is in millimetres, even if the job is in inches" with scenarios {
   with_tool(() => {
-    write_file(
-      "job",
-      """
-        G20 G10 P2 X4 Y8 Z0.75
-        G55 T2 M6
-        S16000 M3 M8
-        G4 P8
-        G0 Z1
-        X1 Y1
-        G91 Z-0.9
-        G1 Z-0.35 F20
-        X6 F80
-        G0 Z1.25
-        M2
-
-        """,
-    )
-    expect run_command("job 9 --surface 19.05 --approach 1.5") == printed("""
-      (Restart from line 8)
-      G21 G53 G0 Z44.45               (rise to clearance height)
-      T2 M6                           (load and measure the new bit)
-      S16000 M3 M8                    (restore the spindle and the extractor)
-      G4 P8                           (let the spindle reach its speed)
-      G53 G0 X127 Y228.6              (travel to the entry point)
-      G53 G0 Z23.09                   (come down quickly)
-      G53 G1 Z21.59 F508              (come down to where the entry starts)
-      G10 P1 X0 Y0 Z0                 (restore the origin of G54)
-      G10 P2 X101.6 Y203.2 Z19.05     (restore the origin of G55)
-      G10 P3 X0 Y0 Z0                 (restore the origin of G56)
-      G10 P4 X0 Y0 Z0                 (restore the origin of G57)
-      G10 P5 X0 Y0 Z0                 (restore the origin of G58)
-      G10 P6 X0 Y0 Z0                 (restore the origin of G59)
-      G52 X0 Y0 Z0                    (restore the shift)
-      G20 G91 G55 G1 T2               (restore the modes and the next bit)
-      (The job goes on from its line 8)
+    job = """
+      G20 G10 P2 X4 Y8 Z0.75
+      G55 T2 M6
+      S16000 M3 M8
+      G4 P8
+      G0 Z1
+      X1 Y1
+      G91 Z-0.9
       G1 Z-0.35 F20
       X6 F80
       G0 Z1.25
       M2
 
-      """)
+      """
+    write_file("job", job)
+    usual = Opening {
+      line: 8,
+      clearance: "Z44.45",
+      bit: "T2",
+      spindle: "S16000 M3 M8",
+      wait: "P8",
+      travel: "X127 Y228.6",
+      descent: "G1 Z21.59 F508",
+      origins: [zero, "X101.6 Y203.2 Z19.05"],
+      modes: "G20 G91 G55 G1 T2",
+    }
+
+    expect run_command("job 9 --surface 19.05 --approach 1.5")
+      == restarted(job, Opening { ..usual, quick_move: "Z23.09" })
   })
 }
 
 // Checks that the approach adds a quick move to this height, and changes nothing else.
 fn check_quick_move(arguments: Str, approach: Str, z: Str) {
   travel = "(travel to the entry point)\n"
-  quick_move = "G53 G0 Z{z}".pad_end(32) + "(come down quickly)\n"
+  quick_move = step("G53 G0 Z{z}", "come down quickly")
   usual = run_command(arguments).stdout
   expect usual.contains(travel)
   expect run_command("{arguments} --approach {approach}")
@@ -699,25 +572,19 @@ test "the quick move is left out unless it ends below the height of travel" with
 
 test "the quick move is written even if the rest of the way is rapid too" with scenarios {
   with_tool(() => {
-    write_file("job", "S12000 M3\nG0 Z20\nX40 Y10\nZ4\nZ-1\nG1 X90 F1500\nG0 Z20\nM30\n")
-    expect run_command("job 6 --approach 2") == printed("""
-      (Restart from line 5)
-      G21 G53 G0 Z20                  (rise to clearance height)
-      T1 M6                           (load and measure the new bit)
-      S12000 M3 M9                    (restore the spindle and the extractor)
-      G4 P5                           (let the spindle reach its speed)
-      G53 G0 X40 Y10                  (travel to the entry point)
-      G53 G0 Z6                       (come down quickly)
-      G53 G0 Z4 F0                    (come down to where the entry starts)
-      {zero_offsets}
-      G21 G90 G54 G0 T1               (restore the modes and the next bit)
-      (The job goes on from its line 5)
-      Z-1
-      G1 X90 F1500
-      G0 Z20
-      M30
+    job = "S12000 M3\nG0 Z20\nX40 Y10\nZ4\nZ-1\nG1 X90 F1500\nG0 Z20\nM30\n"
+    write_file("job", job)
+    usual = Opening {
+      line: 5,
+      clearance: "Z20",
+      spindle: "S12000 M3 M9",
+      travel: "X40 Y10",
+      descent: "G0 Z4 F0",
+      modes: "G21 G90 G54 G0 T1",
+    }
 
-      """)
+    expect run_command("job 6 --approach 2")
+      == restarted(job, Opening { ..usual, quick_move: "Z6" })
   })
 }
 
@@ -750,23 +617,20 @@ test "the quick move stops MM above the surface, however deep the cut starts" wi
 
 test "the quick move leaves a gap above the wood, over a cut that starts in it" with scenarios {
   with_tool(() => {
-    write_file("job", "S18000 M3\nG0 Z15\nG1 Z-6 F600\nX100\nX200\n")
-    expect run_command("job 5 --in-cut --plunge 100 --clearance 120 --approach 5") == printed("""
-      (Restart from line 5)
-      G21 G53 G0 Z120                 (rise to clearance height)
-      T1 M6                           (load and measure the new bit)
-      S18000 M3 M9                    (restore the spindle and the extractor)
-      G4 P5                           (let the spindle reach its speed)
-      G53 G0 X100 Y0                  (travel to the entry point)
-      G53 G0 Z5                       (come down quickly)
-      G53 G1 Z-6 F100                 (come down into the cut)
-      F600                            (restore the feed)
-      {zero_offsets}
-      G21 G90 G54 G1 T1               (restore the modes and the next bit)
-      (The job goes on from its line 5)
-      X200
+    job = "S18000 M3\nG0 Z15\nG1 Z-6 F600\nX100\nX200\n"
+    write_file("job", job)
+    usual = Opening {
+      line: 5,
+      clearance: "Z120",
+      spindle: "S18000 M3 M9",
+      travel: "X100 Y0",
+      descent: "G1 Z-6 F100",
+      is_into_cut: true,
+      restored_feed: "F600",
+    }
 
-      """)
+    expect run_command("job 5 --in-cut --plunge 100 --clearance 120 --approach 5")
+      == restarted(job, Opening { ..usual, quick_move: "Z5" })
   })
 }
 
@@ -774,23 +638,19 @@ test "the quick move is left out if that gap reaches up to clearance height" wit
   with_tool(() => {
     write_file("job", thick_board)
     arguments = "job 9 --surface 18 --in-cut --plunge 100 --clearance 33"
-    expect run_command("{arguments} --approach 15") == printed("""
-      (Restart from line 9)
-      G21 G53 G0 Z33                  (rise to clearance height)
-      T1 M6                           (load and measure the new bit)
-      S18000 M3 M9                    (restore the spindle and the extractor)
-      G4 P5                           (let the spindle reach its speed)
-      G53 G0 X100 Y0                  (travel to the entry point)
-      G53 G1 Z6 F100                  (come down into the cut)
-      F600                            (restore the feed)
-      {zero_offsets.replace("P1 X0 Y0 Z0 ", "P1 X0 Y0 Z18")}
-      G21 G90 G54 G1 T1               (restore the modes and the next bit)
-      (The job goes on from its line 9)
-      X50
-      Z-18.2
-      X100
+    usual = Opening {
+      line: 9,
+      clearance: "Z33",
+      spindle: "S18000 M3 M9",
+      travel: "X100 Y0",
+      descent: "G1 Z6 F100",
+      is_into_cut: true,
+      restored_feed: "F600",
+      origins: ["X0 Y0 Z18"],
+    }
 
-      """)
+    expect run_command("{arguments} --approach 15")
+      == restarted(thick_board, Opening { ..usual, quick_move: none })
     check_quick_move(arguments, approach: "14.999999", z: "32.999999")
   })
 }
@@ -822,26 +682,17 @@ test "a break that's noticed late doesn't hide a pause or a higher clearance" wi
     write_file("job", turned_panel)
     arguments = "job 9 --broke-at 4 --in-cut --plunge 100"
     expect run_command(arguments) == refused_for_pause(6)
-    expect run_command("{arguments} --past-pause") == printed("""
-      (Restart from line 4)
-      G21 G53 G0 Z60                  (rise to clearance height)
-      T1 M6                           (load and measure the new bit)
-      S9000 M3 M9                     (restore the spindle and the extractor)
-      G4 P5                           (let the spindle reach its speed)
-      G53 G0 X0 Y0                    (travel to the entry point)
-      G53 G1 Z-5 F100                 (come down into the cut)
-      F300                            (restore the feed)
-      {zero_offsets}
-      G21 G90 G54 G1 T1               (restore the modes and the next bit)
-      (The job goes on from its line 4)
-      X50
-      G0 Z60
-      M0
-      X200
-      G1 Z-5
-      X250
+    at_break = Opening {
+      line: 4,
+      clearance: "Z15",
+      spindle: "S9000 M3 M9",
+      descent: "G1 Z-5 F100",
+      is_into_cut: true,
+      restored_feed: "F300",
+    }
 
-      """)
+    expect run_command("{arguments} --past-pause")
+      == restarted(turned_panel, Opening { ..at_break, clearance: "Z60" })
   })
 }
 
