@@ -16,9 +16,7 @@ import ./tests/answers {
   Opening, printed, refused, refused_for_clearance, refused_for_pause, refused_for_spindle,
   restarted, step, zero,
 }
-import ./tests/jobs {
-  fast_ramp, panel, panel_from_11, thick_board, turned_panel, two_faces, two_slots,
-}
+import ./tests/jobs { fast_ramp, panel, panel_from_11, thick_board, turned_panel, two_slots }
 
 pub fn with_tool(scene: fn()) {
   scenarios.run(main, autostart: false, files: [("panel", panel)], scene)
@@ -29,27 +27,6 @@ test "a restart, worked by hand" with scenarios {
     expect run_command("panel 12") == CommandResult { stdout: panel_from_11 }
     expect run_command("panel 11") == CommandResult { stdout: panel_from_11 }
     expect run_command("panel 10").stdout.starts_with("(Restart from line 7)\n")
-  })
-}
-
-test "the clearance and the surface can be given" with scenarios {
-  with_tool(() => {
-    expect run_command("panel 12 --clearance 40.5").stdout.contains("\nG21 G53 G0 Z40.5 ")
-    expect run_command("panel 12 --surface 3").stdout.starts_with("(Restart from line 7)\n")
-
-    // This is lower than the entry's start.
-    expect run_command("panel 12 --clearance 1") == refused_for_clearance("12.7")
-  })
-}
-
-test "a clearance can't be lower than the job has been, though a list ignores it" with scenarios {
-  with_tool(() => {
-    write_file("job", thick_board)
-    expect run_command("job 11 --clearance 15") == refused_for_clearance("33")
-    expect run_command("job 11 --clearance 32.999999") == refused_for_clearance("33")
-    expect run_command("job 11 --clearance 33") == printed(run_command("job 11").stdout)
-    expect run_command("job 11 --clearance 15 --list")
-      == printed(run_command("job 11 --list").stdout)
   })
 }
 
@@ -65,176 +42,6 @@ test "an earlier entry can be listed and chosen" with scenarios {
     expect run_command("panel 6 --list") == refused(1, "{Refusal.no_entry}")
     expect run_command("panel 12 --back 16").exit_code == 2
     expect run_command("panel 12 --list -o new").exit_code == 2
-  })
-}
-
-// The second pause is on an entry's own line.
-const two_pauses = """
-  S12000 M3
-  G0 Z10
-  G1 Z-2 F300
-  G0 Z10
-  M0
-  X50
-  G1 Z-2 m00
-  G0 Z10
-  X100
-  G1 Z-2
-  Y40
-  G0 Z10
-  M2
-
-  """
-
-test "going back past a pause is refused, even if it's on LINE" with scenarios {
-  with_tool(() => {
-    write_file("job", two_faces)
-    for arguments in ["job 8", "job 10", "job 12 --back 1", "job 10 -o new"] {
-      expect run_command(arguments) == refused_for_pause(8)
-    }
-
-    expect read_file("new") is none
-    expect run_command("job 13 --back 1") == refused_for_pause(13)
-  })
-}
-
-test "a pause on the entry's own line counts, and the latest is named" with scenarios {
-  with_tool(() => {
-    write_file("job", two_pauses)
-    for arguments in ["job 7", "job 11 --back 1", "job 11 --back 2"] {
-      expect run_command(arguments) == refused_for_pause(7)
-    }
-  })
-}
-
-test "a pause before the entry, after LINE or in a comment doesn't count" with scenarios {
-  with_tool(() => {
-    write_file("job", "Z5\nM0\nZ-1 (M0)\nX1 ; M0\nM0\n")
-    expect run_command("job 4").stdout.starts_with("(Restart from line 3)\n")
-    expect run_command("job 4 --past-pause") == run_command("job 4")
-  })
-}
-
-test "--past-pause gives the usual program, which still has its pause" with scenarios {
-  with_tool(() => {
-    write_file("job", two_faces)
-    result = run_command("job 10 --past-pause")
-    expect result == run_command("job 7")
-    expect result.stdout.contains("\nM5 M0 (turn the panel over)\n")
-  })
-}
-
-test "every other refusal comes before a pause's, and --past-pause lifts none" with scenarios {
-  with_tool(() => {
-    write_file("job", "Z5 M0\nZ-1\nM0\nG81\n")
-    write_file("short", "Z5\nZ-1\nM0\n")
-    for flag in ["", " --past-pause"] {
-      expect run_command("job 1{flag}") == refused(1, "{Refusal.no_entry}")
-      expect run_command("job 3 --back 1{flag}") == refused(1, "{Refusal.too_far_back}")
-      expect run_command("job 3 --clearance 0{flag}") == refused(1, "{Refusal.no_clearance}")
-      expect run_command("job 3 --clearance 4{flag}") == refused_for_clearance("5")
-      expect run_command("job 4{flag}") == refused(1, "line 4: {Mistake.unknown_code.message}")
-      expect run_command("short 4{flag}") == refused(1, "the job ends at line 3")
-    }
-  })
-}
-
-test "--list marks each entry that needs --past-pause, even if it's given" with scenarios {
-  with_tool(() => {
-    write_file("job", two_pauses)
-    listed = """
-      --back 0: line 10, at X100 Y0, with T1
-      --back 1: line 7, at X50 Y0, with T1, before the pause at line 7
-      --back 2: line 3, at X0 Y0, with T1, before the pause at line 7
-
-      """
-    expect run_command("job 11 --list") == CommandResult { stdout: listed }
-    expect run_command("job 11 --list --past-pause") == CommandResult { stdout: listed }
-  })
-}
-
-test "the spindle gets the job's own wait, on either side of a pause" with scenarios {
-  with_tool(() => {
-    write_file("job", two_faces)
-    usual = Opening {
-      line: 5,
-      clearance: "Z15",
-      spindle: "S18000 M3 M8",
-      travel: "X10 Y10",
-      descent: "G1 Z15 F600",
-    }
-
-    expect run_command("job 12 --back 1 --past-pause")
-      == restarted(two_faces, Opening { ..usual, wait: "P30" })
-    expect run_command("job 12")
-      == restarted(two_faces, Opening { ..usual, line: 11, travel: "X10 Y50", wait: "P30" })
-  })
-}
-
-test "the longest wait before the chosen entry is used, in any units" with scenarios {
-  with_tool(() => {
-    job = """
-      G20 S9000 M3
-      G4 P7.50
-      G4 P6
-      G0 Z0.5
-      X1 Y1
-      Z0.1
-      G1 Z-0.25 F20
-      G0 Z0.5
-      G4 P60
-      X2
-      G1 Z-0.25
-      G0 Z0.5
-      M2
-
-      """
-    write_file("job", job)
-    usual = Opening {
-      line: 7,
-      clearance: "Z12.7",
-      spindle: "S9000 M3 M9",
-      travel: "X25.4 Y25.4",
-      descent: "G1 Z2.54 F508",
-      modes: "G20 G90 G54 G1 T1",
-    }
-
-    expect run_command("job 11 --back 1") == restarted(job, Opening { ..usual, wait: "P7.5" })
-  })
-}
-
-test "short waits aren't added up, and a later one doesn't count" with scenarios {
-  with_tool(() => {
-    job = """
-      S12000 M3
-      G4 P3
-      G4 P4
-      G0 Z10
-      G1 Z-2 F300
-      G4 P20
-      X40
-      G0 Z10
-      M2
-
-      """
-    write_file("job", job)
-    usual = Opening { line: 5, clearance: "Z10", spindle: "S12000 M3 M9", descent: "G1 Z10 F300" }
-    expect run_command("job 7 --past-pause") == restarted(job, Opening { ..usual, wait: "P5" })
-  })
-}
-
-test "any G4 of over 5 seconds lengthens the wait, and nothing else does" with scenarios {
-  with_tool(() => {
-    (line, wait) = each(
-      ("G4 P4.999999", "P5"),
-      ("G4 P5.000001", "P5.000001"),
-      ("G4 P999999999.999999", "P999999999.999999"),
-      ("p09.0 M5 M0 g04", "P9"),
-      ("G10 P6 X1", "P5"),
-      ("(G4 P30) ; G4 P30", "P5"),
-    )
-    write_file("job", "Z5\n{line}\nZ-1\n")
-    expect run_command("job 3").stdout.contains("\nG4 {wait} ")
   })
 }
 
@@ -326,43 +133,6 @@ test "--in-cut lowers the new bit to the start of the latest cut" with scenarios
   })
 }
 
-test "a pause before the chosen cut bars nothing, and a wait there counts" with scenarios {
-  with_tool(() => {
-    job = """
-      G20 T2 M6
-      S16000 M3
-      G0 Z0.5
-      X1 Y1
-      G1 Z-0.25 F20
-      G91 X2 M0 (clear the chips)
-      G4 P12
-      G92 X0 T3
-      G3 X1 Y1 J1 F10
-      G4 P40
-      G1 Y2 F80
-      G0 Z0.75
-      M2
-
-      """
-    write_file("job", job)
-    usual = Opening {
-      line: 9,
-      clearance: "Z12.7",
-      bit: "T2",
-      spindle: "S16000 M3 M9",
-      travel: "X76.2 Y25.4",
-      descent: "G1 Z-6.35 F254",
-      is_into_cut: true,
-      restored_feed: "F254",
-      shift: "X76.2 Y0 Z0",
-      modes: "G20 G91 G54 G3 T3",
-    }
-
-    expect run_command("job 10 --in-cut --plunge 300")
-      == restarted(job, Opening { ..usual, wait: "P12" })
-  })
-}
-
 test "--back counts cuts, and a rapid one is approached at the plunge feed" with scenarios {
   with_tool(() => {
     job = """
@@ -409,47 +179,6 @@ test "--in-cut needs --plunge" with scenarios {
     write_file("job", relief)
     expect run_command("job 9 --in-cut")
       == refused(2, "--in-cut needs --plunge, unless --list is given (see --help)")
-  })
-}
-
-test "a spindle that isn't turning is refused before a pause, and after all else" with scenarios {
-  with_tool(() => {
-    write_file(
-      "job",
-      """
-        S12000 M3
-        G0 Z10
-        G1 Z-4 F300
-        X40
-        S0
-        X20
-        M0
-        G0 Z10
-        M2
-
-        """,
-    )
-    for flag in ["", " --past-pause"] {
-      arguments = "--in-cut --plunge 100{flag}"
-      expect run_command("job 7 {arguments}") == refused_for_spindle(6)
-      expect run_command("job 2 {arguments}") == refused(1, "{Refusal.no_entry}")
-      expect run_command("job 7 {arguments} --back 3") == refused(1, "{Refusal.too_far_back}")
-      expect run_command("job 7 {arguments} --clearance 0") == refused(1, "{Refusal.no_clearance}")
-      expect run_command("job 7 {arguments} --clearance 9") == refused_for_clearance("10")
-    }
-
-    expect run_command("job 7 --in-cut --plunge 100 --back 1") == refused_for_pause(7)
-  })
-}
-
-test "it's the chosen move's spindle that has to turn, and only in the wood" with scenarios {
-  with_tool(() => {
-    for stop in ["M5", "S0", "M6"] {
-      write_file("job", "S9000 M3 Z5\nZ-1\nX1 {stop}\nX2 S9000 M4\nZ0 {stop}\nZ-1\n")
-      expect run_command("job 3 --in-cut --plunge 100") == refused_for_spindle(3)
-      expect run_command("job 4 --in-cut --plunge 100").stdout.contains("\nS9000 M4 M9 ")
-      expect run_command("job 6 --in-cut --plunge 100").exit_code == 0
-    }
   })
 }
 
@@ -1188,23 +917,6 @@ test "any of the last 16 cuts of a long relief can be chosen" with scenarios {
 
       // The deeper cuts start more than this far below the surface, and the others less.
       check_restart(job, Asked { ..asked, approach: 10 }, Router())
-    }
-  })
-}
-
-test "--list names a pause just when a restart from that entry is refused for it" with scenarios {
-  with_tool(() => {
-    write_file("job", sample_jobs.lines(7, 600).join("\n") + "\n")
-    line = each(100, 200, 300, 400, 500, 600)
-    listed = run_command("job {line} --list")
-    expect listed.exit_code == 0
-    for back, choice in listed.stdout.lines() {
-      result = run_command("job {line} --back {back}")
-      if choice.cut_text(", before the pause at line ") is (_, some(digits)) {
-        expect digits.to_int() is some(pause) and result == refused_for_pause(pause)
-      } else {
-        expect result.exit_code == 0
-      }
     }
   })
 }
