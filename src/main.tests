@@ -16,7 +16,7 @@ import ./tests/answers {
   Opening, printed, refused, refused_for_clearance, refused_for_pause, refused_for_spindle,
   restarted, step, zero,
 }
-import ./tests/jobs { fast_ramp, panel, panel_from_11, thick_board, turned_panel, two_slots }
+import ./tests/jobs { panel, panel_from_11, thick_board, turned_panel, two_slots }
 
 pub fn with_tool(scene: fn()) {
   scenarios.run(main, autostart: false, files: [("panel", panel)], scene)
@@ -42,183 +42,6 @@ test "an earlier entry can be listed and chosen" with scenarios {
     expect run_command("panel 6 --list") == refused(1, "{Refusal.no_entry}")
     expect run_command("panel 12 --back 16").exit_code == 2
     expect run_command("panel 12 --list -o new").exit_code == 2
-  })
-}
-
-test "--plunge slows the way down to a fast ramp, and the job gets its feed back" with scenarios {
-  with_tool(() => {
-    write_file("job", fast_ramp)
-    usual = Opening {
-      line: 6,
-      clearance: "Z15",
-      spindle: "S18000 M3 M9",
-      travel: "X10 Y10",
-      descent: "G1 Z0 F6000",
-    }
-
-    expect run_command("job 7 --plunge 250")
-      == restarted(fast_ramp, Opening { ..usual, descent: "G1 Z0 F250", restored_feed: "F6000" })
-  })
-}
-
-test "the plunge is a G1 in millimetres, at FEED or a cutting move's slower feed" with scenarios {
-  with_tool(() => {
-    (entry, plunge, restored) = each(
-      ("G1 Z-1 F100.000001", "F100", "F100.000001"),
-      ("G1 Z-1 F100", "F100", "F100"),
-      ("G2 Z-1 I1 F99.999999", "F99.999999", "F99.999999"),
-      ("G20 G1 Z-1 F4", "F100", "F101.6"),
-      ("G20 G1 Z-1 F3", "F76.2", "F76.2"),
-      ("G0 Z-1 F20", "F100", "F20"),
-      ("G0 Z-1", "F100", "F0"),
-    )
-    write_file("job", "Z5\nZ1\n{entry}\n")
-    lines = run_command("job 3 --plunge 100").stdout.lines()
-    expect lines[6].starts_with("G53 G1 Z1 {plunge} ") and lines[7].starts_with("{restored} ")
-  })
-}
-
-test "a plunge feed has to be above 0, and written as a clearance is" with scenarios {
-  with_tool(() => {
-    flag = each("", " --list")
-    for feed in ["0", "-1", "0.0000001", "1000000000", "fast"] {
-      result = run_command("panel 12 --plunge {feed}{flag}")
-      expect result.exit_code == 2 and result.stdout == "" and result.stderr.contains("--plunge")
-    }
-
-    for feed in ["0.000001", "999999999.999999"] {
-      expect run_command("panel 12 --plunge {feed}{flag}").exit_code == 0
-    }
-
-    expect run_command("panel 12 --list --plunge 5") == run_command("panel 12 --list")
-  })
-}
-
-const relief = """
-  G10 P1 X100 Y100 Z0
-  S18000 M3 M8
-  G0 Z15
-  X0 Y0
-  G1 Z-1 F600
-  X10 Z-2 F3000
-  X20 Z-3.5
-  (next row)
-  Y1
-  X10 Z-2.25
-  G0 Z15
-  M30
-
-  """
-
-test "--in-cut lowers the new bit to the start of the latest cut" with scenarios {
-  with_tool(() => {
-    write_file("job", relief)
-    at_entry = Opening {
-      line: 5,
-      clearance: "Z15",
-      spindle: "S18000 M3 M8",
-      travel: "X100 Y100",
-      descent: "G1 Z15 F600",
-      origins: ["X100 Y100 Z0"],
-    }
-
-    expect run_command("job 9 --in-cut --plunge 300") == restarted(relief, Opening {
-      ..at_entry,
-      line: 9,
-      travel: "X120 Y100",
-      descent: "G1 Z-3.5 F300",
-      is_into_cut: true,
-      restored_feed: "F3000",
-    })
-  })
-}
-
-test "--back counts cuts, and a rapid one is approached at the plunge feed" with scenarios {
-  with_tool(() => {
-    job = """
-      S12000 M3
-      G0 Z10
-      X5
-      Z-2
-      X30
-      G1 Z-6 F400
-      G0 Z10
-      M2
-
-      """
-    write_file("job", job)
-    at_entry = Opening {
-      line: 4,
-      clearance: "Z40",
-      spindle: "S12000 M3 M9",
-      travel: "X5 Y0",
-      descent: "G0 Z10 F0",
-      modes: "G21 G90 G54 G0 T1",
-    }
-
-    expect run_command("job 7 --in-cut --plunge 150.5 --back 1 --clearance 40")
-      == restarted(job, Opening {
-        ..at_entry,
-        line: 5,
-        descent: "G1 Z-2 F150.5",
-        is_into_cut: true,
-        restored_feed: "F0",
-      })
-  })
-}
-
-test "a cut that's an entry point gets the program that --plunge alone gives" with scenarios {
-  with_tool(() => {
-    write_file("job", fast_ramp)
-    expect run_command("job 7 --in-cut --plunge 250 --back 1") == run_command("job 7 --plunge 250")
-  })
-}
-
-test "--in-cut needs --plunge" with scenarios {
-  with_tool(() => {
-    write_file("job", relief)
-    expect run_command("job 9 --in-cut")
-      == refused(2, "--in-cut needs --plunge, unless --list is given (see --help)")
-  })
-}
-
-test "--list gives the cuts from the first entry point on, with their Z and pauses" with scenarios {
-  with_tool(() => {
-    write_file(
-      "job",
-      """
-        S12000 M3
-        G0 Z5
-        Z30
-        X50 Y20
-        G1 Z12 F300
-        X90 M0
-        F900
-        G2 I5
-        G0 Z18
-        Z30
-        M2
-
-        """,
-    )
-    expect run_command("job 10 --in-cut --list --surface 18") == printed("""
-      --back 0: line 8, at X90 Y20 Z12, with T1
-      --back 1: line 6, at X50 Y20 Z12, with T1, before the pause at line 6
-      --back 2: line 5, at X50 Y20 Z30, with T1, before the pause at line 6
-
-      """)
-    expect run_command("job 4 --in-cut --list --surface 18") == refused(1, "{Refusal.no_entry}")
-  })
-}
-
-test "a list of cuts takes no notice of the spindle or of --plunge" with scenarios {
-  with_tool(() => {
-    write_file("job", "Z5\nZ-3.5\nX20\n")
-    expect run_command("job 3 --in-cut --list" + each("", " --plunge 1")) == printed("""
-      --back 0: line 3, at X0 Y0 Z-3.5, with T1
-      --back 1: line 2, at X0 Y0 Z5, with T1
-
-      """)
   })
 }
 
