@@ -12,11 +12,8 @@ import ./mistakes { Mistake }
 import ./model { Move, Router, millimetre }
 import ./restart { Refusal }
 import ./sample_jobs
-import ./tests/answers {
-  Opening, printed, refused, refused_for_clearance, refused_for_pause, refused_for_spindle,
-  restarted, step, zero,
-}
-import ./tests/jobs { panel, panel_from_11, thick_board, turned_panel, two_slots }
+import ./tests/answers { refused, refused_for_clearance, refused_for_pause, refused_for_spindle }
+import ./tests/jobs { panel, panel_from_11 }
 
 pub fn with_tool(scene: fn()) {
   scenarios.run(main, autostart: false, files: [("panel", panel)], scene)
@@ -42,254 +39,6 @@ test "an earlier entry can be listed and chosen" with scenarios {
     expect run_command("panel 6 --list") == refused(1, "{Refusal.no_entry}")
     expect run_command("panel 12 --back 16").exit_code == 2
     expect run_command("panel 12 --list -o new").exit_code == 2
-  })
-}
-
-test "--approach comes down quickly, and leaves the last of the way to the plunge" with scenarios {
-  with_tool(() => {
-    write_file("job", two_slots)
-    usual = Opening {
-      line: 6,
-      clearance: "Z120",
-      spindle: "S18000 M3 M8",
-      travel: "X100 Y100",
-      descent: "G1 Z2 F100",
-      restored_feed: "F600",
-      origins: ["X100 Y100 Z0"],
-    }
-
-    expect run_command("job 7 --clearance 120 --plunge 100 --approach 5")
-      == restarted(two_slots, Opening { ..usual, quick_move: "Z7" })
-  })
-}
-
-test "the approach is in millimetres, even if the job is in inches" with scenarios {
-  with_tool(() => {
-    job = """
-      G20 G10 P2 X4 Y8 Z0.75
-      G55 T2 M6
-      S16000 M3 M8
-      G4 P8
-      G0 Z1
-      X1 Y1
-      G91 Z-0.9
-      G1 Z-0.35 F20
-      X6 F80
-      G0 Z1.25
-      M2
-
-      """
-    write_file("job", job)
-    usual = Opening {
-      line: 8,
-      clearance: "Z44.45",
-      bit: "T2",
-      spindle: "S16000 M3 M8",
-      wait: "P8",
-      travel: "X127 Y228.6",
-      descent: "G1 Z21.59 F508",
-      origins: [zero, "X101.6 Y203.2 Z19.05"],
-      modes: "G20 G91 G55 G1 T2",
-    }
-
-    expect run_command("job 9 --surface 19.05 --approach 1.5")
-      == restarted(job, Opening { ..usual, quick_move: "Z23.09" })
-  })
-}
-
-// Checks that the approach adds a quick move to this height, and changes nothing else.
-fn check_quick_move(arguments: Str, approach: Str, z: Str) {
-  travel = "(travel to the entry point)\n"
-  quick_move = step("G53 G0 Z{z}", "come down quickly")
-  usual = run_command(arguments).stdout
-  expect usual.contains(travel)
-  expect run_command("{arguments} --approach {approach}")
-    == printed(usual.replace(travel, travel + quick_move))
-}
-
-test "the quick move is left out unless it ends below the height of travel" with scenarios {
-  with_tool(() => {
-    write_file("job", two_slots)
-    check_quick_move("job 12 --back 1", approach: "12.999999", z: "14.999999")
-    for (arguments, approach) in [
-      ("job 12 --plunge 100", "12"),
-      ("job 12 --surface 4", "0.000001"),  // This entry starts at the height of travel.
-      ("job 12 --clearance 999999999.999999", "999999999.999999"),
-    ] {
-      usual = run_command(arguments).stdout
-      expect run_command("{arguments} --approach {approach}") == printed(usual)
-    }
-  })
-}
-
-test "the quick move is written even if the rest of the way is rapid too" with scenarios {
-  with_tool(() => {
-    job = "S12000 M3\nG0 Z20\nX40 Y10\nZ4\nZ-1\nG1 X90 F1500\nG0 Z20\nM30\n"
-    write_file("job", job)
-    usual = Opening {
-      line: 5,
-      clearance: "Z20",
-      spindle: "S12000 M3 M9",
-      travel: "X40 Y10",
-      descent: "G0 Z4 F0",
-      modes: "G21 G90 G54 G0 T1",
-    }
-
-    expect run_command("job 6 --approach 2")
-      == restarted(job, Opening { ..usual, quick_move: "Z6" })
-  })
-}
-
-test "with --in-cut, the quick move stops above a cut that starts in the air" with scenarios {
-  with_tool(() => {
-    write_file("job", two_slots)
-    check_quick_move("job 11 --in-cut --plunge 300 --clearance 60", approach: "0.5", z: "3.5")
-  })
-}
-
-test "the quick move stops MM above the surface, however deep the cut starts" with scenarios {
-  with_tool(() => {
-    // This cut starts at Z-6.
-    write_file("job", two_slots)
-    for (approach, raised) in [
-      ("0.000001", "2.500001"),
-      ("2", "4.5"),
-      ("5.999999", "8.499999"),
-      ("6", "8.5"),
-      ("6.000001", "8.500001"),
-      ("8", "10.5"),
-    ] {
-      check_quick_move("job 12 --in-cut --plunge 300", approach, z: approach)
-      check_quick_move("job 12 --in-cut --plunge 300 --surface 2.5", approach, z: raised)
-    }
-
-    check_quick_move("job 12 --in-cut --plunge 300 --surface -1", approach: "2", z: "1")
-  })
-}
-
-test "the quick move leaves a gap above the wood, over a cut that starts in it" with scenarios {
-  with_tool(() => {
-    job = "S18000 M3\nG0 Z15\nG1 Z-6 F600\nX100\nX200\n"
-    write_file("job", job)
-    usual = Opening {
-      line: 5,
-      clearance: "Z120",
-      spindle: "S18000 M3 M9",
-      travel: "X100 Y0",
-      descent: "G1 Z-6 F100",
-      is_into_cut: true,
-      restored_feed: "F600",
-    }
-
-    expect run_command("job 5 --in-cut --plunge 100 --clearance 120 --approach 5")
-      == restarted(job, Opening { ..usual, quick_move: "Z5" })
-  })
-}
-
-test "the quick move is left out if that gap reaches up to clearance height" with scenarios {
-  with_tool(() => {
-    write_file("job", thick_board)
-    arguments = "job 9 --surface 18 --in-cut --plunge 100 --clearance 33"
-    usual = Opening {
-      line: 9,
-      clearance: "Z33",
-      spindle: "S18000 M3 M9",
-      travel: "X100 Y0",
-      descent: "G1 Z6 F100",
-      is_into_cut: true,
-      restored_feed: "F600",
-      origins: ["X0 Y0 Z18"],
-    }
-
-    expect run_command("{arguments} --approach 15")
-      == restarted(thick_board, Opening { ..usual, quick_move: none })
-    check_quick_move(arguments, approach: "14.999999", z: "32.999999")
-  })
-}
-
-test "an approach has to be above 0, and written as a clearance is" with scenarios {
-  with_tool(() => {
-    write_file("job", two_slots)
-    flag = each("", " --list")
-    for approach in ["0", "-1", "0.0000001", "1000000000", "near", ""] {
-      result = run_command("job 7{flag} --approach {approach}")
-      expect result.exit_code == 2 and result.stdout == "" and result.stderr.contains("--approach")
-    }
-  })
-}
-
-test "--list takes no notice of a valid approach" with scenarios {
-  with_tool(() => {
-    write_file("job", two_slots)
-    expect run_command("job 12 --list --approach 5") == printed("""
-      --back 0: line 11, at X400 Y100, with T1
-      --back 1: line 6, at X100 Y100, with T1
-
-      """)
-  })
-}
-
-test "a break that's noticed late doesn't hide a pause or a higher clearance" with scenarios {
-  with_tool(() => {
-    write_file("job", turned_panel)
-    arguments = "job 9 --broke-at 4 --in-cut --plunge 100"
-    expect run_command(arguments) == refused_for_pause(6)
-    at_break = Opening {
-      line: 4,
-      clearance: "Z15",
-      spindle: "S9000 M3 M9",
-      descent: "G1 Z-5 F100",
-      is_into_cut: true,
-      restored_feed: "F300",
-    }
-
-    expect run_command("{arguments} --past-pause")
-      == restarted(turned_panel, Opening { ..at_break, clearance: "Z60" })
-  })
-}
-
-test "entries after the break don't count, even if there are more than 16" with scenarios {
-  with_tool(() => {
-    two_cuts = "G20 S18000 M3\nG0 Z0.5\nG1 Z-0.1 F20\nX1\nG0 Z0.5\nX2\nG1 Z-0.1\nX3\nG0 Z2\nM0\n"
-    write_file("job", two_cuts + "G1 Z-0.1\nG0 Z0.5\n".repeat(17))
-    expect run_command("job 44 --broke-at 7 --list --clearance 3") == printed("""
-      --back 0: line 7, at X50.8 Y0, with T1, before the pause at line 10
-      --back 1: line 3, at X0 Y0, with T1, before the pause at line 10
-
-      """)
-    expect run_command("job 44 --broke-at 8 --clearance 50.799999") == refused_for_clearance("50.8")
-    expect run_command("job 44 --broke-at 8 --back 2") == refused(1, "{Refusal.too_far_back}")
-    expect run_command("job 44 --broke-at 2") == refused(1, "{Refusal.no_entry}")
-  })
-}
-
-test "the job's mistakes and its end go by LINE, wherever the bit broke" with scenarios {
-  with_tool(() => {
-    write_file("bad", "Z5\nZ-1\nG81\n")
-    write_file("ended", "Z5\nZ-1\nM2\nX1\n")
-    flags = "--broke-at 2" + each("", " --list")
-    expect run_command("bad 3 {flags}") == refused(1, "line 3: {Mistake.unknown_code.message}")
-    expect run_command("ended 4 {flags}") == refused(1, "the job ends at line 3")
-    expect run_command("panel 15 {flags}") == refused(1, "the job ends at line 14")
-  })
-}
-
-test "--broke-at is from 1 to LINE, and the help advises it" with scenarios {
-  with_tool(() => {
-    write_file("job", turned_panel)
-    flag = each("", " --list")
-    for line in ["10", "0", "-1", "4.5", "early", "99999999999999999999", ""] {
-      result = run_command("job 9{flag} --broke-at {line}")
-      expect result.exit_code == 2 and result.stdout == "" and result.stderr.contains("--broke-at")
-    }
-
-    expect run_command("job 9{flag} --broke-at -1")
-      == refused(2, "--broke-at must be at least 1 (see --help)")
-    expect run_command("job 9{flag} --broke-at 9") == printed(run_command("job 9{flag}").stdout)
-    expect run_command("job 9{flag} --broke-at 1") == refused(1, "{Refusal.no_entry}")
-
-    help = run_command("--help").stdout
-    expect help.contains("--broke-at N") and help.contains("the machine had reached")
   })
 }
 

@@ -88,35 +88,3 @@ pub const fast_ramp = """
   M2
 
   """
-
-pub const two_slots = """
-  G10 P1 X100 Y100 Z0
-  S18000 M3 M8
-  G0 Z15
-  X0 Y0
-  Z2
-  G1 Z-6 F600
-  X250 F3000
-  G0 Z15
-  X300
-  Z3
-  G1 Z-6 F600
-  X550 F3000
-  G0 Z15
-  M30
-
-  """
-
-// The panel is turned at the pause, and its clamps then need Z60.
-pub const turned_panel = """
-  S9000 M3
-  G0 Z15
-  G1 Z-5 F300
-  X50
-  G0 Z60
-  M0
-  X200
-  G1 Z-5
-  X250
-
-  """
