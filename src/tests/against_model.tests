@@ -1,6 +1,6 @@
 // Restarts generated jobs, and compares each with what the plain model of the router says.
 import random
-import server/scenarios { run_command, write_file }
+import server/scenarios { CommandResult, run_command, write_file }
 import ../main { with_tool }
 import ../model { Move, Router, millimetre }
 import ../restart { Refusal }
@@ -9,7 +9,7 @@ import ./answers { refused, refused_for_clearance, refused_for_pause, refused_fo
 
 // What's asked of the command. The lengths and the feed are in whole millimetres.
 pub data Asked {
-  line: Int,
+  reached: Int,
   surface: Int,
   clearance: Int? = none,
   back: Int = 0,
@@ -20,7 +20,7 @@ pub data Asked {
 }
 
 fn Asked.arguments(self) -> Text {
-  var arguments = "job {@line} --surface {@surface}"
+  var arguments = "job {@reached} --surface {@surface}"
   if @clearance is some(height) { arguments.add(" --clearance {height}") }
   if @back > 0 { arguments.add(" --back {@back}") }
   if @plunge is some(feed) { arguments.add(" --plunge {feed}") }
@@ -30,72 +30,129 @@ fn Asked.arguments(self) -> Text {
   arguments
 }
 
-// Works out from the model what a restart for this line has to do, and checks the real one on a
-// router that another job has left in any state.
-pub fn check_restart(job: [Text], asked: Asked, take stopped: Router) {
+// What a restart has to do. Heights, the feed and the wait are in the model's units.
+data RightRestart {
+  entry: Int,  // This is the index of the chosen line.
+  chosen: Move,
+  starts_in_wood: Bool,
+  pause: Int?,  // Without --past-pause, it's refused for the pause on this line.
+  clearance: Int,
+  wait: Int,
+  quick_stop: Int?,
+  plunge_feed: Int?,
+}
+
+// The right answer when --past-pause is given.
+type Answer = refusal(CommandResult) | restart(RightRestart)
+
+// Returns the job's highest point, and each entry's index and move, with the latest first.
+fn follow_job(job: [Text], asked: Asked) -> (Int, List<(Int, Move)>) {
   surface = asked.surface * millimetre
   var original = Router(), highest = 0, entries = List<(Int, Move)>()
-  for index, line in job[..asked.line] {
+  for index, line in job[..asked.reached] {
     move = original.run_line(line) else continue
     highest = max(highest, move.to[2])
-    if index >= (asked.broke_at else asked.line) { continue }
+    if index >= (asked.broke_at else asked.reached) { continue }
     is_entry_point = move.from[2] >= surface and move.to[2] < surface
     is_cut = move.to[2] < surface and (is_entry_point or not entries.is_empty())
     if is_entry_point or (asked.in_cut and is_cut) { entries.insert(0, (index, move)) }
   }
 
-  without_flag = run_command(asked.arguments())
-  result = run_command("{asked.arguments()} --past-pause")
+  (highest, entries)
+}
+
+// Works out the answer from the model alone.
+fn right_answer(job: [Text], asked: Asked) -> Answer {
+  (highest, entries) = follow_job(job, asked)
+  surface = asked.surface * millimetre
   clearance = if asked.clearance is some(height) { height * millimetre } else { highest }
-  refusal: Refusal? = if entries.is_empty() {
-    :no_entry
-  } else if asked.back >= entries.size {
-    :too_far_back
-  } else if clearance <= surface {
-    :no_clearance
-  } else {
-    none
-  }
-
-  if refusal is some(reason) {
-    expect result == refused(1, "{reason}") and without_flag == result
-    return
-  }
-
+  if entries.is_empty() { return :refusal(refused(1, "{Refusal.no_entry}")) }
+  if asked.back >= entries.size { return :refusal(refused(1, "{Refusal.too_far_back}")) }
+  if clearance <= surface { return :refusal(refused(1, "{Refusal.no_clearance}")) }
   if clearance < highest {
     z = "{highest / millimetre}.{(highest % millimetre).zero_pad(7)}".without_trailing_zeros()
-    expect result == refused_for_clearance(z) and without_flag == result
-    return
+    return :refusal(refused_for_clearance(z))
   }
 
   (entry, chosen) = entries[asked.back]
   starts_in_wood = chosen.from[2] < surface
   if starts_in_wood and (chosen.spindle == "M5" or chosen.rpm == 0) {
-    expect result == refused_for_spindle(entry + 1) and without_flag == result
-    return
+    return :refusal(refused_for_spindle(entry + 1))
   }
 
-  if job[entry..asked.line].find_last_where(line => model.pauses(line)) is some(distance) {
-    expect without_flag == refused_for_pause(entry + distance + 1)
-  } else {
-    expect without_flag == result
-  }
-
-  rest = job[entry..]
-  copied = rest.join("\n") + "\n"
-  expect result.exit_code == 0 and result.stdout.ends_with("\n" + copied)
-  expect result.stdout.starts_with("(Restart from line {entry + 1})\n")
-
-  opening = result.stdout.trim_suffix(copied).lines().map(line => "{line}")
+  to_pause = job[entry..asked.reached].find_last_where(line => model.pauses(line))
   longest_wait = job[..entry].filter_map(line => model.wait_of(line)).max() else 0
-  expect opening.filter_map(line => model.wait_of(line)) == [max(longest_wait, 5_000_000)]
+  stay_above = if starts_in_wood { surface } else { chosen.from[2] }
+  :restart(RightRestart {
+    entry,
+    chosen,
+    starts_in_wood,
+    pause: to_pause.map(distance => entry + distance + 1),
+    clearance,
+    wait: max(longest_wait, 5_000_000),
+    quick_stop: right_quick_stop(asked, stay_above, clearance),
+    plunge_feed: right_plunge_feed(asked, chosen),
+  })
+}
+
+fn right_quick_stop(asked: Asked, stay_above: Int, clearance: Int) -> Int? {
+  z = stay_above + (try asked.approach) * millimetre
+  if z < clearance { z } else { none }
+}
+
+fn right_plunge_feed(asked: Asked, chosen: Move) -> Int? {
+  feed = (try asked.plunge) * millimetre
+  if chosen.motion != "G0" and chosen.feed < feed { chosen.feed } else { feed }
+}
+
+// Checks the real answer against the model's, on a router that another job has left in any state.
+pub fn check_restart(job: [Text], asked: Asked, take stopped: Router) {
+  without_flag = run_command(asked.arguments())
+  result = run_command("{asked.arguments()} --past-pause")
+  match right_answer(job, asked) {
+    :refusal(refusal) => expect result == refusal and without_flag == refusal
+    :restart(right) => {
+      expect result.exit_code == 0
+      expect without_flag
+        == if right.pause is some(line) { refused_for_pause(line) } else { result }
+      check_program(result.stdout, job, asked, right, stopped)
+    }
+  }
+}
+
+fn check_program(
+  program: Str,
+  job: [Text],
+  asked: Asked,
+  right: RightRestart,
+  take stopped: Router,
+) {
+  rest = job[right.entry..]
+  copied = rest.join("\n") + "\n"
+  expect program.starts_with("(Restart from line {right.entry + 1})\n")
+  expect program.ends_with("\n" + copied)
+
+  opening = program.trim_suffix(copied).lines().map(line => "{line}")
+  expect opening.filter_map(line => model.wait_of(line)) == [right.wait]
+  expect opening.any(line => line.ends_with("(come down into the cut)")) == right.starts_in_wood
 
   var router = stopped
   moves = router.run(opening)
+  check_travel(moves, asked, right.clearance)
+  check_descent(moves, right)
+
+  var uninterrupted = Router()
+  _ = uninterrupted.run(job[..right.entry])
+  expect router.run(rest) == uninterrupted.run(rest)
+  expect router == uninterrupted
+}
+
+// The tool rises first, only goes sideways up there, and only enters the wood with its last move.
+fn check_travel(moves: [Move], asked: Asked, clearance: Int) {
   expect moves[0].to[2] == clearance
   for index, move in moves {
     expect move.motion is "G0" | "G1"
-    if move.to[2] < surface {
+    if move.to[2] < asked.surface * millimetre {
       expect asked.in_cut and index == moves.size - 1 and move.spindle != "M5" and move.rpm > 0
     }
 
@@ -103,30 +160,20 @@ pub fn check_restart(job: [Text], asked: Asked, take stopped: Router) {
       expect move.from[2] == clearance and move.to[2] == clearance
     }
   }
+}
 
-  var slow_from = clearance
-  stay_above = if starts_in_wood { surface } else { chosen.from[2] }
-  if asked.approach is some(gap) and stay_above + gap * millimetre < clearance {
-    slow_from = stay_above + gap * millimetre
+fn check_descent(moves: [Move], right: RightRestart) {
+  chosen = right.chosen
+  expect moves.size == if right.quick_stop is none { 3 } else { 4 }
+  if right.quick_stop is some(z) {
     quick = moves[2]
-    expect quick.motion == "G0" and quick.to == [chosen.from[0], chosen.from[1], slow_from]
+    expect quick.motion == "G0" and quick.to == [chosen.from[0], chosen.from[1], z]
     expect (quick.bit, quick.spindle, quick.rpm) == (chosen.bit, chosen.spindle, chosen.rpm)
   }
 
-  expect moves.size == if slow_from < clearance { 4 } else { 3 }
   descent = moves.last() else panic("a preamble moves the tool")
-  expect descent.from[2] == slow_from and descent.to == chosen.from
-  expect opening.any(line => line.ends_with("(come down into the cut)")) == starts_in_wood
-  if asked.plunge is some(feed) {
-    is_own_slower = chosen.motion != "G0" and chosen.feed < feed * millimetre
-    expect descent.motion == "G1"
-    expect descent.feed == if is_own_slower { chosen.feed } else { feed * millimetre }
-  }
-
-  var uninterrupted = Router()
-  _ = uninterrupted.run(job[..entry])
-  expect router.run(rest) == uninterrupted.run(rest)
-  expect router == uninterrupted
+  expect descent.from[2] == (right.quick_stop else right.clearance) and descent.to == chosen.from
+  if right.plunge_feed is some(feed) { expect descent.motion == "G1" and descent.feed == feed }
 }
 
 type SampleSurface = Int where -1 <= it <= 1
@@ -136,20 +183,20 @@ fn check_every_line(seed: u64, surface: SampleSurface) {
   var stopped = Router(), rng = random.new(seed)
   _ = stopped.run(sample_jobs.lines(~seed, 20))
   write_file("job", job.join("\n") + "\n")
-  for line in 1..=40 {
-    check_restart(job, Asked { line, surface }, stopped)
+  for reached in 1..=40 {
+    check_restart(job, Asked { reached, surface }, stopped)
 
     // These are below, at and above the surface, and below and above the job's highest point.
     clearances: List<Int?> = [none, none, -1, 0, 1, 2, 30, 100, 500, 9000]
     clearance = clearances[rng.below(clearances.size)]
-    asked = Asked { line, surface, clearance, back: rng.below(3) }
+    asked = Asked { reached, surface, clearance, back: rng.below(3) }
     check_restart(job, asked, stopped)
 
     // These are below, among and above the job's own feeds.
     plunge = [1, 100, 762, 99_999][rng.below(4)]
     check_restart(job, Asked { ..asked, plunge }, stopped)
     check_restart(job, Asked { ..asked, plunge, in_cut: true }, stopped)
-    check_restart(job, Asked { line, surface, plunge, in_cut: true }, stopped)
+    check_restart(job, Asked { reached, surface, plunge, in_cut: true }, stopped)
 
     // These end below, at and above the clearance.
     approach = [1, 2, 30][rng.below(3)]
@@ -158,7 +205,7 @@ fn check_every_line(seed: u64, surface: SampleSurface) {
     check_restart(job, choices[rng.below(choices.size)], stopped)
 
     // The bit may have broken at any line that the machine had reached.
-    broke_at = 1 + rng.below(line)
+    broke_at = 1 + rng.below(reached)
     check_restart(job, Asked { ..choices[rng.below(choices.size)], broke_at }, stopped)
   }
 }
@@ -183,8 +230,8 @@ test "any of the last 16 entries of a long job can be chosen" with scenarios {
     write_file("job", job.join("\n") + "\n")
     expect run_command("job 600 --list").stdout.lines().size == 16
     for back in 0..16 {
-      check_restart(job, Asked { line: 600, surface: 0, back }, Router())
-      check_restart(job, Asked { line: 600, surface: 0, back, broke_at: 300 }, Router())
+      check_restart(job, Asked { reached: 600, surface: 0, back }, Router())
+      check_restart(job, Asked { reached: 600, surface: 0, back, broke_at: 300 }, Router())
     }
   })
 }
@@ -196,7 +243,7 @@ test "any of the last 16 cuts of a long relief can be chosen" with scenarios {
     write_file("job", job.join("\n") + "\n")
     expect run_command("job 42 --in-cut --list").stdout.lines().size == 16
     for back in 0..16 {
-      asked = Asked { line: 42, surface: 0, back, plunge: 3000, in_cut: true }
+      asked = Asked { reached: 42, surface: 0, back, plunge: 3000, in_cut: true }
       check_restart(job, asked, Router())
       check_restart(job, Asked { ..asked, broke_at: 20 }, Router())
 

@@ -71,7 +71,10 @@ fn check_ending(seed: u64, at: SampleLine) {
     job.insert(at, "G21 G53 G0 Z9")
     job.insert(at + 1, ending)
     write_file("job", job.join("\n") + "\n")
-    for line in [at, at + 1, at + 2] { check_restart(job, Asked { line, surface: 0 }, Router()) }
+    for reached in [at, at + 1, at + 2] {
+      check_restart(job, Asked { reached, surface: 0 }, Router())
+    }
+
     for line in [at + 3, 99] {
       expect run_command("job {line}") == refused(1, "the job ends at line {at + 2}")
     }
