@@ -2,29 +2,21 @@
 import file_details
 import io
 import sim
-import server/scenarios {
-  CommandResult, main_host, read_file, remove_file, run_command, write_file,
-}
+import server/scenarios { CommandResult, read_file, remove_file, run_command, write_file }
 import ../main { with_tool }
-import ./answers { refused }
+import ./answers { printed, refused }
 import ./disk { on_disk }
-import ./jobs { panel, panel_from_11 }
+import ./jobs { panel }
 
 // The units and the move are too far apart to be read at once.
 fn long_job(units: Str, x: Int) -> Text { "{units}\n({"-".repeat(70_000)})\nX{x} Z5\nZ-1\n" }
 
+// Writes over the file and puts its modification time back, as `cp -p` or `touch -r` can.
 fn overwrite_keeping_time(path: Path, contents: Str) {
   file = io.open_to_write(path)
   modified = file.stat().modified
   file.write_at(0, contents)
   file_details.set_metadata(file, modified: modified)
-}
-
-// Writes over the job and puts its modification time back, as `cp -p` or `touch -r` can.
-fn edit_keeping_time(edited: Str) {
-  main_host().run_function(() => {
-    overwrite_keeping_time("job", edited) catch e { panic("the job couldn't be edited: {e}") }
-  })
 }
 
 // Runs the command, and returns all that it printed and saved.
@@ -34,87 +26,55 @@ fn outcome_of(arguments: Str) -> (CommandResult, Text?) {
   (result, read_file("new"))
 }
 
-test "a job that's edited during a run isn't mixed with its old self" with scenarios {
-  with_tool(() => {
-    // This moves every later line, and changes the units.
-    edited = panel.replace("G20 T2", "T2")
-    write_file("edited", edited)
-    from_edited = run_command("edited 12").stdout
+// Makes the edit at each of the run's file operations.
+fn check_edit(arguments: Str, original: Str, edited: Str, keeps_time: Bool) {
+  write_file("job", edited)
+  from_edited = outcome_of(arguments)
+  write_file("job", original)
+  from_original = outcome_of(arguments)
 
-    operation = each(1..=30)
-    (result, edit_made) = sim.pause_at_file_operation(
-      operation,
-      1m,
-      () => run_command("panel 12 -o new"),
-      _ => write_file("panel", edited),
-    )
-
-    if operation == 30 { expect edit_made is none }  // So no operation was left out.
-    if result.exit_code == 0 {
-      expect read_file("new") == panel_from_11 or read_file("new") == from_edited
+  operation = each(1..=30)
+  ((result, saved), edit_made) = sim.pause_at_file_operation(
+    operation,
+    1m,
+    () => outcome_of(arguments),
+    _ => if keeps_time {
+      on_disk(() => overwrite_keeping_time("job", edited))
     } else {
-      expect result.exit_code == 2 and read_file("new") is none
-    }
-  })
-}
+      write_file("job", edited)
+    },
+  )
 
-test "a list isn't made from two versions of a job" with scenarios {
-  with_tool(() => {
-    write_file("job", long_job("G20", 1))
-    (result, _) = sim.pause_at_file_operation(
-      each(1..=20),
-      1m,
-      () => run_command("job 4 --list"),
-      _ => write_file("job", long_job("G21", 10)),
-    )
-
-    expect result.exit_code == 2
-      or result.stdout == "--back 0: line 4, at X25.4 Y0, with T1\n"
-      or result.stdout == "--back 0: line 4, at X10 Y0, with T1\n"
-  })
-}
-
-test "an edit that keeps the job's size and time doesn't send the tool astray" with scenarios {
-  with_tool(() => {
-    write_file("job", long_job("G20", 1))
-    (result, _) = sim.pause_at_file_operation(
-      each(1..=20),
-      1m,
-      () => run_command("job 4"),
-      _ => edit_keeping_time(long_job("G21", 2)),
-    )
-
-    expect result.exit_code == 2
-      or result.stdout.contains("G53 G0 X25.4 Y0")
-      or result.stdout.contains("G53 G0 X2 Y0")
-  })
+  // This shows that no operation was left out.
+  if operation == 30 { expect edit_made is none and result.exit_code == 0 }
+  if result.exit_code == 0 {
+    expect (result, saved) == from_original or (result, saved) == from_edited
+  } else {
+    expect result.exit_code == 2 and saved is none
+    expect result.stderr == "restart: \"job\": it has changed since it was read\n"
+  }
 }
 
 test "whenever the job is edited, a run gives one version's answer or fails" with scenarios {
   with_tool(() => {
     arguments = each("job 4", "job 4 --list", "job 4 -o new")
-    keeps_time = each(false, true)
     edited = long_job("G21", each(2, 10))  // The first has the original's size.
-    write_file("job", edited)
-    from_edited = outcome_of(arguments)
-    write_file("job", long_job("G20", 1))
-    from_original = outcome_of(arguments)
+    check_edit(arguments, long_job("G20", 1), edited, keeps_time: each(false, true))
+  })
+}
 
-    operation = each(1..=30)
-    ((result, saved), edit_made) = sim.pause_at_file_operation(
-      operation,
-      1m,
-      () => outcome_of(arguments),
-      _ => if keeps_time { edit_keeping_time(edited) } else { write_file("job", edited) },
-    )
+test "so does a save, if the edit shortens the job and moves every later line" with scenarios {
+  with_tool(() => {
+    check_edit("job 12 -o new", panel, panel.replace("G20 T2", "T2"), keeps_time: false)
+  })
+}
 
-    if operation == 30 { expect edit_made is none and result.exit_code == 0 }
-    if result.exit_code == 0 {
-      expect (result, saved) == from_original or (result, saved) == from_edited
-    } else {
-      expect result.exit_code == 2 and saved is none
-      expect result.stderr == "restart: \"job\": it has changed since it was read\n"
-    }
+test "each version of the long job has its own answer, so a mixture would show" with scenarios {
+  with_tool(() => {
+    (units, x, on_table) = each(("G20", 1, "X25.4"), ("G21", 2, "X2"), ("G21", 10, "X10"))
+    write_file("job", long_job(units, x))
+    expect run_command("job 4").stdout.contains("G53 G0 {on_table} Y0")
+    expect run_command("job 4 --list") == printed("--back 0: line 4, at {on_table} Y0, with T1\n")
   })
 }
 
