@@ -1,20 +1,29 @@
 import ./numbers { format, one }
 import ./scanner { Scanner }
 
-fn after(job: Str) -> Machine {
-  var machine = Machine {}
+// Runs the text on the machine, and returns where the tool is after each line.
+pub fn run_text(edit machine: Machine, job: Str) -> List<Point> {
+  var positions = List<Point>()
   for line in job.lines() {
     var scanner = Scanner()
     _ = scanner.read_line("{line}\n", 0)
     machine.run(scanner.block)
+    positions.push(machine.position)
   }
 
+  positions
+}
+
+// Returns a new machine as the job leaves it.
+pub fn machine_after(job: Str) -> Machine {
+  var machine = Machine {}
+  _ = run_text(edit machine, job)
   machine
 }
 
 // Returns where the job leaves the tool, in millimetres.
 fn reaches(job: Str) -> Text {
-  Point { x, y, z } = after(job).position
+  Point { x, y, z } = machine_after(job).position
   "{format(x)} {format(y)} {format(z)}"
 }
 
@@ -52,22 +61,24 @@ test "an arc ends at its X, Y and Z, and with none of them is a full circle" {
 }
 
 test "the feed keeps its speed when the units change" {
-  expect after("G20 F10\nG21").settings.feed == 254 * one
+  expect machine_after("G20 F10\nG21").settings.feed == 254 * one
 }
 
 test "T only chooses a bit, and M6 loads it and stops the spindle" {
-  settings = after("M3\nT2 M6\nT3").settings
+  settings = machine_after("M3\nT2 M6\nT3").settings
   expect (settings.bit, settings.next_bit, settings.spindle) == (2, 3, :stopped)
-  expect after("M3 T2 M6").settings.spindle == :forward
+  expect machine_after("M3 T2 M6").settings.spindle == :forward
 }
 
 test "a block that the machine can't run is refused" {
-  expect after(each("G10 X1", "G10 P0", "G10 P7", "G10 P1.5")) fails :bad_fixture
-  expect after(each("G4", "G4 P1 X1")) fails :bad_dwell
-  expect after(each("P1", "G52 P1")) fails :stray_p
-  expect after(each("X1 I1", "G2 G52 I1")) fails :stray_centre
-  expect after("G2 X1 F1") fails :no_centre
-  expect after(each("G1 X1", "F5\nG3 I1 F0")) fails :no_feed
-  expect after(each("G20 X0.000001", "G20 F999999999", "G20 G2 I0.000001 F1")) fails :bad_inches
-  expect after(each("G91 X999999999\nX1", "X999999999\nG92 X-1")) fails :too_far
+  expect machine_after(each("G10 X1", "G10 P0", "G10 P7", "G10 P1.5")) fails :bad_fixture
+  expect machine_after(each("G4", "G4 P1 X1")) fails :bad_dwell
+  expect machine_after(each("P1", "G52 P1")) fails :stray_p
+  expect machine_after(each("X1 I1", "G2 G52 I1")) fails :stray_centre
+  expect machine_after("G2 X1 F1") fails :no_centre
+  expect machine_after(each("G1 X1", "F5\nG3 I1 F0")) fails :no_feed
+  expect machine_after(
+    each("G20 X0.000001", "G20 F999999999", "G20 G2 I0.000001 F1")
+  ) fails :bad_inches
+  expect machine_after(each("G91 X999999999\nX1", "X999999999\nG92 X-1")) fails :too_far
 }

@@ -1,25 +1,9 @@
-import ./machine { Point }
+import ./machine { Point, machine_after, run_text }
 import ./numbers { Gap }
-import ./scanner { Scanner }
-
-// Runs the text on the machine, and returns where the tool is after each line.
-fn run_text(edit machine: Machine, job: Str) -> List<Point> {
-  var positions = List<Point>()
-  for line in job.lines() {
-    var scanner = Scanner()
-    _ = scanner.read_line("{line}\n", 0)
-    machine.run(scanner.block)
-    positions.push(machine.position)
-  }
-
-  positions
-}
 
 test "a preamble, worked by hand" {
-  var target = Machine {}
-  _ = run_text(
-    edit target,
-    "T2 M6\nT3 S18000 M3 M8\nG20 G10 P2 X4 Y8\nG52 Z-0.125\nG55 X1 Y1 Z0.25\nG91 G2 F40",
+  target = machine_after(
+    "T2 M6\nT3 S18000 M3 M8\nG20 G10 P2 X4 Y8\nG52 Z-0.125\nG55 X1 Y1 Z0.25\nG91 G2 F40"
   )
   expect text(Goal { target, clearance: 20 * one, surface: 0, longest_wait: 0 }) == """
     G21 G53 G0 Z20                  (rise to clearance height)
