@@ -1,10 +1,10 @@
 // These tests run the real main on a simulated machine. So do those in tests/, which has a file for
 // each rule.
 import tasks
-import server/scenarios { CommandResult, run_command, write_file }
+import server/scenarios { CommandResult, read_file, run_command, write_file }
 import ./restart { Refusal }
-import ./tests/answers { refused }
-import ./tests/jobs { panel, panel_from_11 }
+import ./tests/answers { Opening, printed, refused, restarted, zero }
+import ./tests/jobs { panel, panel_from_11, two_grooves }
 
 pub fn with_tool(scene: fn()) {
   scenarios.run(main, autostart: false, files: [("panel", panel)], scene)
@@ -15,6 +15,37 @@ test "a restart, worked by hand" with scenarios {
     expect run_command("panel 12") == CommandResult { stdout: panel_from_11 }
     expect run_command("panel 11") == CommandResult { stdout: panel_from_11 }
     expect run_command("panel 10").stdout.starts_with("(Restart from line 7)\n")
+  })
+}
+
+test "a fixture, a shift, the bit that's chosen and an arc's mode are restored" with scenarios {
+  with_tool(() => {
+    job = """
+      G10 P6 X200 Y50 Z-2
+      T4 M6
+      T7 S9000 M4 M8
+      G59 G0 X10 Y10 Z22
+      G92 X0 Y0
+      G52 Z0.5
+      G53 Z4
+      G2 Z-3.5 I6 F500
+      I6
+      G0 Z22
+      M30
+
+      """
+    write_file("job", job)
+    expect run_command("job 9") == restarted(job, Opening {
+      line: 8,
+      clearance: "Z20",
+      bit: "T4",
+      spindle: "S9000 M4 M8",
+      travel: "X210 Y60",
+      descent: "G1 Z4 F500",
+      origins: [zero, zero, zero, zero, zero, "X200 Y50 Z-2"],
+      shift: "X10 Y10 Z0.5",
+      modes: "G21 G90 G59 G2 T7",
+    })
   })
 }
 
@@ -40,6 +71,24 @@ test "the rest of the job is copied byte for byte" with scenarios {
   })
 }
 
+test "a job may be spelled in any way, and its spelling is kept" with scenarios {
+  with_tool(() => {
+    first = "n10 g21 s16000 m3 ; spindle on\r\nn20 g00z+12.50\r\n"
+      + "n30 x.5\ty-20. (over the first hole)\r\n\r\n"
+    rest = "n50 g01 z-003 f450\r\nn60 x80\r\nG81 isn't read, since it comes after LINE"
+    write_file("job", first + rest)
+    opening = Opening {
+      line: 5,
+      clearance: "Z12.5",
+      spindle: "S16000 M3 M9",
+      travel: "X0.5 Y-20",
+      descent: "G1 Z12.5 F450",
+    }
+
+    expect run_command("job 6") == printed(opening.text() + rest)
+  })
+}
+
 test "a wrong command line or a missing job exits with 2" with scenarios {
   with_tool(() => {
     expect run_command("gone 1") == refused(2, `"gone": no such file or folder`)
@@ -54,6 +103,22 @@ test "a restart can itself be restarted" with scenarios {
   with_tool(() => {
     write_file("again", panel_from_11)
     expect run_command("again 18").stdout == panel_from_11.replace("line 11", "line 17")
+  })
+}
+
+test "a saved restart can be restarted from a later entry" with scenarios {
+  with_tool(() => {
+    write_file("job", two_grooves)
+    expect run_command("job 5 --out rest") == CommandResult {}
+    rest = read_file("rest") else panic("the restart was saved")
+    expect run_command("job 5") == printed(rest)
+    expect run_command("rest 23") == restarted(rest, Opening {
+      line: 22,
+      clearance: "Z15",
+      spindle: "S18000 M3 M8",
+      travel: "X10 Y60",
+      descent: "G1 Z2 F600",
+    })
   })
 }
 

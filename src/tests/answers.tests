@@ -55,7 +55,7 @@ pub fn restarted(job: Str, opening: Opening) -> CommandResult {
   printed("{opening.text()}{rest}\n")
 }
 
-fn Opening.text(self) -> Text {
+pub fn Opening.text(self) -> Text {
   var text = "(Restart from line {@line})\n"
   text += step("G21 G53 G0 {@clearance}", "rise to clearance height")
   text += step("{@bit} M6", "load and measure the new bit")

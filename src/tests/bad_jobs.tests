@@ -27,6 +27,15 @@ test "a job that can't be restarted gets a reason and no program" with scenarios
   })
 }
 
+test "a mistake or an ending between the entry and LINE is refused too" with scenarios {
+  with_tool(() => {
+    write_file("bad", "S12000 M3\nG0 Z10\nG1 Z-2 F300\nG41 X40\nY40\nG0 Z10\nM2\n")
+    expect run_command("bad 5") == refused(1, "line 4: {Mistake.unknown_code.message}")
+    write_file("ended", "S12000 M3\nG0 Z10\nG1 Z-2 F300\nX40\nG0 Z10 M30\nG1 Z-2\n")
+    expect run_command("ended 6") == refused(1, "the job ends at line 5")
+  })
+}
+
 type SampleLine = Int where 1 <= it < 40
 
 // The mistake follows the job's first `at` lines.

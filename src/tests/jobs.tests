@@ -88,3 +88,19 @@ pub const fast_ramp = """
   M2
 
   """
+
+pub const two_grooves = """
+  S18000 M3 M8
+  G0 Z15
+  X10 Y10
+  G1 Z-6 F600
+  X200
+  G0 Z15
+  X10 Y60
+  Z2
+  G1 Z-6
+  X200 F2400
+  G0 Z15
+  M30
+
+  """

@@ -1,10 +1,11 @@
 // Nothing is written into the job, and a saved restart is never half written.
 import file_details
 import io
-import server/scenarios { CommandResult, check_all_or_nothing, read_file, run_command }
+import server/scenarios { CommandResult, check_all_or_nothing, read_file, run_command, write_file }
 import ../main { with_tool }
+import ./answers { refused }
 import ./disk { on_disk }
-import ./jobs { panel, panel_from_11 }
+import ./jobs { panel, panel_from_11, two_grooves }
 
 test "--out saves the restart, but never over the job or after a refusal" with scenarios {
   with_tool(() => {
@@ -13,6 +14,14 @@ test "--out saves the restart, but never over the job or after a refusal" with s
     expect read_file("new") == panel_from_11
     expect run_command("panel 12 -o ./panel").exit_code == 2
     expect read_file("panel") == panel
+  })
+}
+
+test "an --out that's the job under another name is refused for that" with scenarios {
+  with_tool(() => {
+    write_file("job", two_grooves)
+    expect run_command("job 10 --out ./job") == refused(2, "--out is the job itself (see --help)")
+    expect read_file("job") == two_grooves
   })
 }
 
