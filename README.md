@@ -1,14 +1,16 @@
 # restart
 
-Your bit snapped halfway through a job. Give `restart` the job and the line that the machine had
-reached, and it writes a program that picks up where the tool last entered the wood, or, if you ask,
-inside the cut.
+This command is for when a router bit snaps halfway through a job. You give it the job and the line
+that the machine had reached, and it writes a new program. That loads a new bit, restores every
+setting, and picks up where the tool last entered the wood, so you needn't repeat hours of cutting.
 
-It reads the invented machine language below. That looks like G-code, but **don't run its output on
-a real G-code controller**: among other things, it overwrites every work offset.
+It reads an invented [machine language](#the-machine-language) that looks like G-code. **Don't run
+its output on a real G-code controller**, and read the [warnings](#warnings) before you cut.
 
-## Using it
-Build it with `stet build -o tmp/restart`. Then, for a machine that had reached line 12:
+## Restarting a job
+Build the command once, with `stet build -o tmp/restart`. Then run `tmp/restart JOB LINE`, where JOB
+is the job's file and LINE is the line that the machine had reached. Lines are counted in the file,
+from 1. This machine had reached line 12:
 
     $ tmp/restart examples/panel.nc 12
     (Restart from line 11)
@@ -32,28 +34,79 @@ Build it with `stet build -o tmp/restart`. Then, for a machine that had reached 
     G0 Z0.75
     M5 M9 M2
 
-LINE is always the line that the machine had reached. If the bit broke earlier than you noticed,
-give that line as `--broke-at N`, from 1 to LINE:
+The job goes on from line 11, which is the latest *entry point*. That's a line whose move starts at
+or above the wood's surface and ends below it. The lines before it are the *preamble*, which takes
+the machine there from wherever it stopped.
+
+**If the job's Z zero is on top of the board, say where that is with `--surface MM`.** The surface is
+a height in millimetres on the table, whatever the job's units and offsets, and it's Z0 by default.
+This job puts its zero on top of an 18 mm board with `G10 P1 Z18`, and the bit broke in its pocket:
+
+    $ tmp/restart examples/board.nc 11 --surface 18 | head -n 1
+    (Restart from line 10)
+
+Without `--surface`, only the slot that goes right through the board would count, and the restart
+would be from line 6.
+
+**To save the program,** give `--out FILE`. It saves the whole program, or nothing:
+
+    $ tmp/restart examples/panel.nc 12 --out tmp/rest.nc
+
+**If the bit broke earlier than you noticed,** give that line as `--broke-at N`, from 1 to LINE. Keep
+LINE as the line that the machine had reached:
 
     $ tmp/restart examples/panel.nc 12 --broke-at 8 | head -n 1
     (Restart from line 7)
 
 Only entry points at or before N are then chosen, counted or listed. Pauses, the clearance, and the
-job's mistakes and its end still go by LINE. If you aren't sure where it broke, choose one of the
-last 16 entry points:
+job's mistakes and its end still go by LINE.
+
+**If you aren't sure where it broke,** list the last 16 entry points, and choose one with `--back`:
 
     $ tmp/restart examples/panel.nc 12 --list
     --back 0: line 11, at X279.4 Y279.4, with T2
     --back 1: line 7, at X127 Y228.6, with T2
     $ tmp/restart examples/panel.nc 12 --back 1 --out tmp/rest.nc
 
-Lines are counted in the file, from 1. An *entry point* is a line whose move starts at or above the
-wood's surface and ends below it. These two heights are in millimetres on the table:
+**If your clamps are taller than the job has been,** give the height to travel at as `--clearance MM`.
+That's in millimetres on the table too. By default it's the highest that the job had been by LINE,
+and a lower one is refused.
 
-- `--surface MM` is the top of the wood. It's Z0 by default.
-- `--clearance MM` is the height to travel at. By default it's the highest that the job had been by
-  LINE, so give it if your clamps are taller than that. A lower one is refused.
+## Warnings
+These can spoil the panel:
 
+- The preamble overwrites every work offset, which is one reason not to run it on a real controller.
+- LINE and `--broke-at` are lines of the file. An `N` label that's given as LINE can skip cuts.
+- A forgotten `--surface` can choose the wrong line with no warning.
+- A pause after LINE isn't noticed, and nor is a higher clearance that the job needed there. So never
+  give an earlier line than the machine had reached as LINE. Use `--broke-at`.
+- "The new bit" is the one that the chosen line uses, which may not be the kind that broke. Fit the
+  one that the preamble's `M6` line names.
+- A refusal leaves an earlier restart in the `--out` file, ready to be run by mistake. So does any
+  other run that fails.
+- A program that's printed or sent to a pipe can be cut short. Only use it if the exit code is 0.
+- A tool that's parked above clearance height first comes straight down to it, at rapid speed, even
+  over a taller clamp.
+- Without `--plunge`, the tool comes down at the speed of the chosen move. Before a fast, shallow
+  ramp, that can be far faster than the job itself came down to the surface.
+- With `--in-cut`, everything before the chosen line is taken as already cut. So give `--broke-at` if
+  the bit broke earlier than you noticed.
+- With `--in-cut`, the command can't tell that a bit undercuts, as a dovetail or keyhole bit does.
+  Coming straight down would spoil such a slot.
+- A CR with no LF doesn't end a line. If your editor or your machine ends one there, its line numbers
+  differ from the command's.
+
+These can lose a file:
+
+- `--out` refuses JOB itself, but it replaces any other file. That includes the original job, if
+  you're restarting a restart.
+- `> JOB` and `| tee JOB` both empty the job, and the command can't prevent either. Save with `--out`.
+- A save that's killed may leave a hidden draft beside the `--out` file, which the next save there
+  removes. A job that's named like that draft, `.FILE.….saving~`, is removed by the save too.
+- If you mistype the job's name, so that no word of the command line names it, it isn't protected
+  from a message that the shell sends there.
+
+## Pauses, and the spindle's wait
 You may have turned the work over or moved a clamp at a pause, so a restart that *goes back past a
 pause* is refused. That's one with an `M0` on any line from the entry's through LINE, both
 included. Put the work and the clamps back as they were for that cut, and give `--past-pause`. The
@@ -65,37 +118,11 @@ less than 5 seconds. The command can't tell what a wait was for, so a long one f
 lengthens this one too. From the entry's line on, the job is copied as it is, so if it starts the
 spindle or changes the bit there, no wait is added.
 
-It exits with 1 if the job can't be restarted from that line, and with 2 for a wrong command line or
-a file that can't be read or written. If a pipe closes while a program is printed, it ends with 141.
-`--out` saves the whole program to a file, or nothing. If you print it or send it to a pipe instead,
-only use it if the exit code is 0.
-
-It also exits with 2, and says that the job has changed, if the job is edited during the run, or if
-JOB names another file or none by the end of it, as when a link is repointed or a folder is
-replaced.
-
-**Take care:**
-
-- A pause after LINE isn't noticed, and nor is a higher clearance that the job needed there. So never
-  give an earlier line than the machine had reached as LINE. Use `--broke-at`.
-- A tool that's parked above clearance height first comes straight down to it, at rapid speed, even
-  over a taller clamp.
-- A CR with no LF doesn't end a line. If your editor or your machine ends one there, its line numbers
-  differ from the command's.
-- `> JOB` makes the shell empty the job before the command can refuse, so `--out` is the safe way to
-  save.
-- The command says nothing into the job, and exits with 2 if its output or its errors lead there. If
-  the command line is wrong or asks for help, it can't tell which word is the job, so it takes any
-  regular file that one of the words names to be the job. So `--out log --oops 2> log` says nothing.
-  If you mistype the job's name as well, so that no word names it, it isn't protected.
-
-A job of ten million lines (273 MB) takes about 0.6 seconds, and about 2 MB of memory. With
-`--in-cut` it takes about a tenth longer.
-
 ## Coming down gently, and picking up inside a cut
-The preamble usually comes down at the speed of the move that it restarts with. With `--plunge FEED`
-it comes down by a `G1` at FEED, or at that move's feed if it's slower and isn't a rapid. It then
-restores the job's feed. FEED is in millimetres a minute, whatever the job's units, and is above 0.
+The preamble usually comes down at the speed of the move that it restarts with, which is rapid only
+if that move is. With `--plunge FEED` it comes down by a `G1` at FEED, or at that move's feed if it's
+slower and isn't a rapid. It then restores the job's feed. FEED is in millimetres a minute, whatever
+the job's units, and is above 0.
 
 A carved relief may enter the wood once and stay there for hours. `--in-cut` lowers the new bit into
 what's already cut, and goes on from there. It needs `--plunge`, except with `--list`:
@@ -135,13 +162,6 @@ starts. The rules above for clearance, pauses and the spindle's wait apply, with
 place of the entry's. If the cut starts below the surface, and its move has the spindle stopped or
 at S0, it's refused.
 
-**Take care with `--in-cut`:**
-
-- Everything before the chosen line is taken as already cut. If the bit broke earlier than you
-  noticed, give that line as `--broke-at`, and leave LINE as the one that the machine had reached.
-- The command can't tell that a bit undercuts, as a dovetail or keyhole bit does. Coming straight
-  down would spoil such a slot.
-
 ## Coming down quickly through the air
 From a tall clearance, a gentle plunge takes a long time. With `--approach MM`, a rapid move first
 takes the new bit straight down, once the spindle has had its wait. It stops MM above the start of
@@ -162,10 +182,28 @@ alone:
 
 The quick move is left out if it wouldn't end below clearance height.
 
+## Exit codes, files and pipes
+The command exits with 1 if the job can't be restarted from that line, and with 2 for a wrong command
+line or a file that can't be read or written. If a pipe closes while a program is printed, it ends
+with 141.
+
+It also exits with 2, and says that the job has changed, if the job is edited during the run, or if
+JOB names another file or none by the end of it, as when a link is repointed or a folder is
+replaced.
+
+It writes nothing into the job, and exits with 2 if its output or its errors lead there, as with
+`>> JOB`. If its errors do, it says nothing, even for `--help`. When the command line is wrong or
+asks for help, it can't tell which word is the job, so it takes any regular file that one of the
+words names to be the job. So `--out log --oops 2> log` says nothing.
+
+A job of ten million lines (273 MB) takes about 0.6 seconds, and about 2 MB of memory. With
+`--in-cut` it takes about a tenth longer.
+
 ## The machine language
 A line holds words, in any order. A word is a letter, in either case, and then a number with up to 9
 digits before its point and 6 after it. `(Comments)` close on their own line, and `;` starts one that
-runs to the line's end. Lines end with LF or CR LF. A line's settings take effect before its move.
+runs to the line's end. Lines end with LF or CR LF, and a CR with no LF is a space or part of a
+comment. A line's settings take effect before its move.
 
 | Words | Meaning | A job starts with |
 |-|-|-|
@@ -191,6 +229,10 @@ number of them. Any with five places does. A word that isn't in the table stops 
 might be a setting that lingers.
 
 ## What's proved, and what's only tested
+In short, it's proved that the right line is chosen, and that the preamble takes any stopped machine
+there safely, with every setting as the job had it. Copying the rest of the job, saving, `--list`,
+the command line and the messages are only tested.
+
 The proofs take the program's own picture of the language as given: its byte-at-a-time reader
 (src/scanner.stet), the meaning of each word (src/blocks.stet) and the machine (src/machine.stet).
 They also suppose that the job doesn't change while it's read. A restart is an *opening*, which is
@@ -242,25 +284,25 @@ written, so they may come down faster than `--plunge`, or change the bit below c
 
 **Only tested:**
 
-- That the picture of the language matches the table above, including comments, lower case, what
-  counts as a mistake, and numbers such as `+1` or `.5`. The tests restart generated jobs from every
-  line, with `--clearance`, `--back`, `--plunge`, `--in-cut`, `--approach` and `--broke-at` too, and
+- The picture of the language matches the table above, including comments, lower case, what counts
+  as a mistake, and numbers such as `+1` or `.5`. The tests restart generated jobs from every line,
+  with `--clearance`, `--back`, `--plunge`, `--in-cut`, `--approach` and `--broke-at` too, and
   compare each move with the original's on a separate, plain model of the router. That model also
   checks the spindle's wait, and which restarts need `--past-pause`. The tests plant each kind of
   mistake too, and endings.
-- That the plunge is no slower than it has to be, that the quick move is a rapid one and is left out
-  when it has nowhere to go, and the wording of the opening's comments.
-- Sending the opening to the output, and then each piece of the rest. It's proved that the rest is
+- The plunge is no slower than it has to be. The quick move is a rapid one, and is left out when it
+  has nowhere to go. The opening's comments are worded as shown above.
+- The opening is sent to the output, and then each piece of the rest. It's proved that the rest is
   read from the right byte, with no limit on its length.
-- The command line, `--list` and the pauses that it names, the messages and the exit codes, and that
-  a refusal writes no program.
-- That the check before the help or a message finds the job, under any of its names.
-- That a saved restart is whole or isn't there, even if the power is cut.
-- That the whole command's memory stays small. A test scans and copies a 6 MB job under a cap of 1 MB,
-  with `--plunge`, `--in-cut` and `--approach` too.
+- The command line is read rightly, `--list` names the right entries and pauses, and the messages and
+  exit codes are as described. A refusal writes no program.
+- The check before the help or a message finds the job, under any of its names.
+- A saved restart is whole or isn't there, even if the power is cut.
+- The whole command's memory stays small. A test scans and copies a 6 MB job under a cap of 1 MB, with
+  `--plunge`, `--in-cut` and `--approach` too.
 
-**Checked on every run:** that JOB still names the same file, with the same size, modification time
-and status change time. That's checked after the scan, and again after the last write. For a saved
-restart, that's just before it's renamed into place. An edit that changes none of them isn't
+**Every run checks** that JOB still names the same file, with the same size, modification time and
+status change time. It looks after the scan, after the copy, and again after the last write. For a
+saved restart, that's just before it's renamed into place. An edit that changes none of them isn't
 noticed. That can happen on a disk with coarse times, such as a FAT one, or if the edit is made
 through a memory mapping.
