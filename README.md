@@ -68,9 +68,9 @@ job's mistakes and its end still go by LINE.
     --back 1: line 7, at X127 Y228.6, with T2
     $ tmp/restart examples/panel.nc 12 --back 1 --out tmp/rest.nc
 
-**If your clamps are taller than the job has been,** give the height to travel at as `--clearance MM`.
-That's in millimetres on the table too. By default it's the highest that the job had been by LINE,
-and a lower one is refused.
+**If your clamps are taller than the job has been,** give the height to travel at as
+`--clearance MM`. That's in millimetres on the table too. By default it's the highest that the job
+had been by LINE, and a lower one is refused.
 
 ## Warnings
 These can spoil the panel:
@@ -100,9 +100,11 @@ These can lose a file:
 
 - `--out` refuses JOB itself, but it replaces any other file. That includes the original job, if
   you're restarting a restart.
-- `> JOB` and `| tee JOB` both empty the job, and the command can't prevent either. Save with `--out`.
+- `> JOB` and `| tee JOB` both empty the job, and the command can't prevent either. Save with
+  `--out` instead.
 - A save that's killed may leave a hidden draft beside the `--out` file, which the next save there
-  removes. A job that's named like that draft, `.FILE.….saving~`, is removed by the save too.
+  removes. A job that's named like that draft is removed by the save too. Its name starts with a dot
+  and ends with `.saving~`.
 - If you mistype the job's name, so that no word of the command line names it, it isn't protected
   from a message that the shell sends there.
 
@@ -298,8 +300,8 @@ written, so they may come down faster than `--plunge`, or change the bit below c
   exit codes are as described. A refusal writes no program.
 - The check before the help or a message finds the job, under any of its names.
 - A saved restart is whole or isn't there, even if the power is cut.
-- The whole command's memory stays small. A test scans and copies a 6 MB job under a cap of 1 MB, with
-  `--plunge`, `--in-cut` and `--approach` too.
+- The whole command's memory stays small. A test scans and copies a 6 MB job under a cap of 1 MB,
+  with `--plunge`, `--in-cut` and `--approach` too.
 
 **Every run checks** that JOB still names the same file, with the same size, modification time and
 status change time. It looks after the scan, after the copy, and again after the last write. For a
